@@ -1,0 +1,22 @@
+// A rig and limits that the tests share. The rig's numbers are easy to work by hand.
+
+import ./truck { Limits, Rig, Slider, Tractor, Trailer }
+
+// A 53-foot van that weighs 32,000 lb empty. Its span runs from 400 to 500 inches.
+pub const van = Rig {
+  tractor: Tractor { steer_lb: 10_000, drive_lb: 8000, wheelbase_in: 200, fifth_wheel_in: 10 },
+  trailer: Trailer {
+    length_in: 636,
+    kingpin_in: 36,
+    body_lb: 10_000,
+    body_center_in: 316,
+    slider: Slider { weight_lb: 4000, first_hole_in: 400, spacing_in: 10, holes: 11 },
+  },
+}
+
+pub const highway = Limits {
+  steer_lb: 12_000,
+  drive_lb: 34_000,
+  trailer_lb: 34_000,
+  gross_lb: 80_000,
+}
