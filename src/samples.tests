@@ -1,6 +1,7 @@
 // A rig and limits that the tests share. The rig's numbers are easy to work by hand.
 
-import ./truck { Limits, Rig, Slider, Tractor, Trailer }
+import ./balance { Cargo, Pallet }
+import ./truck { Inches, Limits, Pounds, Rig, Slider, Tractor, Trailer }
 
 // A 53-foot van that weighs 32,000 lb empty. Its span runs from 400 to 500 inches.
 pub const van = Rig {
@@ -19,4 +20,10 @@ pub const highway = Limits {
   drive_lb: 34_000,
   trailer_lb: 34_000,
   gross_lb: 80_000,
+}
+
+// Takes each pallet's weight and center.
+pub fn cargo_of(pallets: [(Pounds, Inches)]) -> Cargo {
+  Cargo.of(pallets.map(((weight_lb, center_in)) => Pallet { weight_lb, center_in }))
+    else panic("a test's cargo isn't too heavy")
 }

@@ -1,0 +1,98 @@
+// The new weight calculation. The trailer is a lever that rests on its kingpin and its axles, and
+// the tractor is another, which carries the kingpin between its steer and drive axles.
+
+import ./truck { Inches, Length, Loads, Pounds, Rig }
+
+// The most that rounding can put between the old and new loads on one axle group.
+pub const rounding_allowance_lb = 1
+
+pub data Pallet {
+  weight_lb: Pounds,
+  center_in: Inches,  // from the trailer's nose
+}
+
+// A trailer's pallets, added up once for all of the holes that are tried.
+pub type Cargo {
+  pub readonly weight_lb: Pounds,
+  pub readonly moment: Int,  // about the trailer's nose, in pound-inches
+} where 0 <= moment <= weight_lb * 10_000
+
+// Returns none if the pallets together weigh more than Pounds can hold.
+pub fn Cargo.of(pallets: [Pallet]) -> Cargo? {
+  claim (result is none) == (pallets.sum(pallet => pallet.weight_lb) > 1_000_000_000)
+  claim if result is some(cargo) {
+    cargo.weight_lb == pallets.sum(pallet => pallet.weight_lb)
+      and cargo.moment == pallets.sum(pallet => pallet.weight_lb * pallet.center_in)
+  }
+
+  var cargo = Cargo { weight_lb: 0, moment: 0 }
+  for pallet in pallets {
+    cargo = Cargo {
+      weight_lb: try Pounds.of(cargo.weight_lb + pallet.weight_lb),
+      moment: cargo.moment + pallet.weight_lb * pallet.center_in,
+    }
+  }
+
+  cargo
+}
+
+// Divides to the nearest whole number. A half goes up, whatever the sign.
+fn nearest(numerator: Int, denominator: Int) -> Int {
+  require denominator > 0
+  claim -denominator < 2 * (result * denominator - numerator) <= denominator
+
+  (2 * numerator + denominator).floor_div(2 * denominator)
+}
+
+// Returns the loads when the trailer's axles are `span_in` behind the kingpin.
+pub fn axle_loads(rig: Rig, cargo: Cargo, span_in: Length) -> Loads {
+  claim result.steer_lb + result.drive_lb + result.trailer_lb
+    == rig.tractor.steer_lb
+      + rig.tractor.drive_lb
+      + rig.trailer.body_lb
+      + rig.trailer.slider.weight_lb
+      + cargo.weight_lb
+  claim is_balanced(rig, cargo, span_in, result)
+
+  Rig { tractor, trailer } = rig
+
+  // Take moments about the trailer's axles. The kingpin carries `moment / span_in`.
+  carried_lb = trailer.body_lb + cargo.weight_lb
+  axles_in = trailer.kingpin_in + span_in
+  moment = carried_lb * axles_in - trailer.body_lb * trailer.body_center_in - cargo.moment
+
+  // Only two shares are rounded, each from its exact value. The others are what's left, so no pound
+  // is lost.
+  on_kingpin_lb = nearest(moment, span_in)
+  on_steer_lb = nearest(moment * tractor.fifth_wheel_in, span_in * tractor.wheelbase_in)
+  Loads {
+    steer_lb: tractor.steer_lb + on_steer_lb,
+    drive_lb: tractor.drive_lb + on_kingpin_lb - on_steer_lb,
+    trailer_lb: trailer.slider.weight_lb + carried_lb - on_kingpin_lb,
+  }
+}
+
+// Says that each load is less than a pound from its exact value. It takes moments about other
+// points than the code does, and multiplies through by the lever's length so that nothing is
+// rounded.
+pub spec fn is_balanced(rig: Rig, cargo: Cargo, span_in: Int, loads: Loads) -> Bool {
+  Rig { tractor, trailer } = rig
+  about_kingpin = cargo.moment
+    - cargo.weight_lb * trailer.kingpin_in
+    + trailer.body_lb * (trailer.body_center_in - trailer.kingpin_in)
+  kingpin = (cargo.weight_lb + trailer.body_lb) * span_in - about_kingpin
+  about_steer = kingpin * (tractor.wheelbase_in - tractor.fifth_wheel_in)
+  both_levers = span_in * tractor.wheelbase_in
+
+  is_within_a_pound(loads.trailer_lb - trailer.slider.weight_lb, about_kingpin, span_in)
+    and is_within_a_pound(loads.drive_lb - tractor.drive_lb, about_steer, both_levers)
+    and is_within_a_pound(
+      loads.steer_lb - tractor.steer_lb,
+      kingpin * tractor.wheelbase_in - about_steer,
+      both_levers,
+    )
+}
+
+spec fn is_within_a_pound(pounds: Int, numerator: Int, denominator: Int) -> Bool {
+  -denominator < pounds * denominator - numerator < denominator
+}
