@@ -46,12 +46,7 @@ fn nearest(numerator: Int, denominator: Int) -> Int {
 
 // Returns the loads when the trailer's axles are `span_in` behind the kingpin.
 pub fn axle_loads(rig: Rig, cargo: Cargo, span_in: Length) -> Loads {
-  claim result.steer_lb + result.drive_lb + result.trailer_lb
-    == rig.tractor.steer_lb
-      + rig.tractor.drive_lb
-      + rig.trailer.body_lb
-      + rig.trailer.slider.weight_lb
-      + cargo.weight_lb
+  claim adds_up(rig, cargo, result)
   claim is_balanced(rig, cargo, span_in, result)
 
   Rig { tractor, trailer } = rig
@@ -70,6 +65,12 @@ pub fn axle_loads(rig: Rig, cargo: Cargo, span_in: Length) -> Loads {
     drive_lb: tractor.drive_lb + on_kingpin_lb - on_steer_lb,
     trailer_lb: trailer.slider.weight_lb + carried_lb - on_kingpin_lb,
   }
+}
+
+pub spec fn adds_up(rig: Rig, cargo: Cargo, loads: Loads) -> Bool {
+  Rig { tractor, trailer } = rig
+  empty_lb = tractor.steer_lb + tractor.drive_lb + trailer.body_lb + trailer.slider.weight_lb
+  loads.steer_lb + loads.drive_lb + loads.trailer_lb == empty_lb + cargo.weight_lb
 }
 
 // Says that each load is less than a pound from its exact value. It takes moments about other

@@ -1,0 +1,118 @@
+// Tries the trailer's axles in each hole, and recommends one.
+
+import ./balance { Cargo, axle_loads }
+import ./old_module { Excess, OldModule }
+import ./truck { Hole, Length, Limits, Loads, Rig }
+
+// A loaded truck, the hole that its axles are in and the limits that it has to meet.
+pub data Problem { rig: Rig, cargo: Cargo, limits: Limits, hole: Hole }
+  where hole <= rig.trailer.slider.holes
+
+// The truck with its axles in one hole.
+pub data Setting {
+  hole: Hole,
+  span_in: Length,
+  loads: Loads,
+  excess: Excess,
+  tips: Bool,  // an axle group or the trailer's nose would lift
+}
+
+pub data Solution {
+  given: Setting,           // in the problem's own hole
+  settings: List<Setting>,  // in every hole, from the front
+  recommended: Setting?,
+}
+
+pub fn Setting.meets_limits(self) -> Bool { @excess == Excess {} }
+
+// Limits are only maximums, so a truck that tips could meet them all.
+pub fn Setting.is_workable(self) -> Bool { @meets_limits() and not @tips }
+
+pub fn Solution.workable_holes(self) -> List<Hole> {
+  claim every hole: Hole {
+    result.has(hole) == any setting in @settings { setting.hole == hole and setting.is_workable() }
+  }
+
+  @settings.filter(setting => setting.is_workable()).map(setting => setting.hole)
+}
+
+fn setting_at(problem: Problem, hole: Hole) -> Setting {
+  require hole <= problem.rig.trailer.slider.holes
+  claim result.hole == hole and is_right(problem, result)
+
+  span_in = problem.rig.trailer.span_in(hole)
+  loads = axle_loads(problem.rig, problem.cargo, span_in)
+  tractor = problem.rig.tractor
+  on_kingpin_lb = loads.steer_lb + loads.drive_lb - tractor.steer_lb - tractor.drive_lb
+  Setting {
+    hole,
+    span_in,
+    loads,
+    excess: OldModule.check_limits(loads, span_in, problem.limits),
+    tips: on_kingpin_lb < 0 or loads.steer_lb < 0 or loads.drive_lb < 0 or loads.trailer_lb < 0,
+  }
+}
+
+// Recommends the workable hole that takes the least sliding.
+pub fn solve(problem: Problem) -> Solution {
+  claim result.given.hole == problem.hole and is_right(problem, result.given)
+  claim result.settings.size == problem.rig.trailer.slider.holes
+  claim every at, setting in result.settings {
+    setting.hole == at + 1 and is_right(problem, setting)
+  }
+
+  claim (result.recommended is none)
+    == every setting in result.settings { not setting.is_workable() }
+  claim if result.recommended is some(best) {
+    result.settings.has(best)
+      and is_within(problem.limits, best.loads, best.span_in)
+      and stands(problem.rig, best.loads)
+  }
+
+  claim if result.recommended is some(best) {
+    every other in result.settings {
+      if other.is_workable() {
+        (best.hole - problem.hole).abs() <= (other.hole - problem.hole).abs()
+      }
+    }
+  }
+
+  var settings = List<Setting>()
+  for at in 0..problem.rig.trailer.slider.holes { settings.push(setting_at(problem, at + 1)) }
+
+  recommended = settings
+    .filter(setting => setting.is_workable())
+    .min_by(setting => (setting.hole - problem.hole).abs())
+  Solution { given: settings[problem.hole - 1], settings, recommended }
+}
+
+spec fn is_right(problem: Problem, setting: Setting) -> Bool {
+  slider = problem.rig.trailer.slider
+  setting.span_in == slider.first_hole_in + (setting.hole - 1) * slider.spacing_in
+    and balance.adds_up(problem.rig, problem.cargo, setting.loads)
+    and balance.is_balanced(problem.rig, problem.cargo, setting.span_in, setting.loads)
+    and setting.meets_limits() == is_within(problem.limits, setting.loads, setting.span_in)
+    and setting.is_workable()
+      == (is_within(problem.limits, setting.loads, setting.span_in)
+        and stands(problem.rig, setting.loads))
+}
+
+spec fn is_within(limits: Limits, loads: Loads, span_in: Int) -> Bool {
+  is_at_most(loads.steer_lb, limits.steer_lb)
+    and is_at_most(loads.drive_lb, limits.drive_lb)
+    and is_at_most(loads.trailer_lb, limits.trailer_lb)
+    and is_at_most(loads.steer_lb + loads.drive_lb + loads.trailer_lb, limits.gross_lb)
+    and is_at_most(span_in, limits.span_in)
+}
+
+spec fn is_at_most(value: Int, limit: Int?) -> Bool {
+  if limit is some(most) { value <= most } else { true }
+}
+
+// No axle group has to be held down, and the trailer doesn't pull up on the tractor.
+spec fn stands(rig: Rig, loads: Loads) -> Bool {
+  loads.steer_lb >= 0
+    and loads.drive_lb >= 0
+    and loads.trailer_lb >= 0
+    and loads.steer_lb + loads.drive_lb >= rig.tractor.steer_lb + rig.tractor.drive_lb
+}

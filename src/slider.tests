@@ -1,0 +1,48 @@
+import ./samples { cargo_of, highway, van }
+import ./truck { Inches, Pounds, Tractor, Trailer }
+
+// Returns the workable holes and the recommended one.
+fn advice(
+  pallet: (Pounds, Inches),
+  limits: Limits,
+  hole: Hole,
+  rig: Rig = van,
+) -> (List<Hole>, Hole?) {
+  solution = solve(Problem { rig, cargo: cargo_of([pallet]), limits, hole })
+  (solution.workable_holes(), solution.recommended?.hole)
+}
+
+// With this cargo, the trailer's axles carry 4,000 + 13,200,000 / span, which is 34,000 in hole 5.
+// The drive axles carry 55,500 - 12,540,000 / span, which is 29,375 in hole 9.
+const load: (Pounds, Inches) = (40_000, 296)
+
+test "the nearest workable hole is recommended" {
+  limits = Limits { ..highway, drive_lb: 29_375 }
+  expect advice(load, limits, 1) == ([5, 6, 7, 8, 9], 5)
+  expect advice(load, limits, 7) == ([5, 6, 7, 8, 9], 7)
+  expect advice(load, limits, 11) == ([5, 6, 7, 8, 9], 9)
+}
+
+test "each limit can rule out holes" {
+  expect advice(load, Limits {}, 2) == ([1, 2, 3, 4, 5, 6, 7, 8, 9, 10, 11], 2)
+  expect advice(load, Limits { steer_lb: 10_900 }, 2) == ([1, 2], 2)
+  expect advice(load, Limits { drive_lb: 24_150 }, 2) == ([1], 1)
+  expect advice(load, Limits { trailer_lb: 30_400 }, 2) == ([11], 11)
+  expect advice(load, Limits { span_in: 420 }, 9) == ([1, 2, 3], 3)
+  expect advice(load, Limits { gross_lb: 71_999 }, 2) == ([], none)
+}
+
+test "a hole in which the trailer tips backward isn't workable, even with no limits" {
+  // The kingpin carries 20,000 - 8,800,000 / span, which is 0 in hole 5.
+  expect advice((10_000, 636), Limits {}, 1) == ([5, 6, 7, 8, 9, 10, 11], 5)
+}
+
+test "a hole that lifts an axle isn't workable" {
+  kingpin_far_back = Trailer { ..van.trailer, kingpin_in: 136 }
+  expect advice((36_000, 36), Limits {}, 1, Rig { ..van, trailer: kingpin_far_back })
+    == ([6, 7, 8, 9, 10, 11], 6)
+
+  fifth_wheel_far_back = Tractor { ..van.tractor, fifth_wheel_in: -100 }
+  expect advice(load, Limits {}, 11, Rig { ..van, tractor: fifth_wheel_far_back })
+    == ([1, 2, 3, 4, 5], 5)
+}
