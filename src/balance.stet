@@ -1,12 +1,13 @@
 // The new weight calculation. The trailer is a lever that rests on its kingpin and its axles, and
 // the tractor is another, which carries the kingpin between its steer and drive axles.
 
+import json { Json }
 import ./truck { Inches, Length, Loads, Pounds, Rig }
 
 // The most that rounding can put between the old and new loads on one axle group.
 pub const rounding_allowance_lb = 1
 
-pub data Pallet {
+pub data Pallet is Json {
   weight_lb: Pounds,
   center_in: Inches,  // from the trailer's nose
 }

@@ -27,3 +27,16 @@ pub fn cargo_of(pallets: [(Pounds, Inches)]) -> Cargo {
   Cargo.of(pallets.map(((weight_lb, center_in)) => Pallet { weight_lb, center_in }))
     else panic("a test's cargo isn't too heavy")
 }
+
+// A workbook in which "van" and "highway" are those above. Its exercises begin on line 7.
+pub fn workbook_of(exercises: [Str]) -> Text {
+  head = [
+    `{"rigs": {"van": {`,
+    `"tractor": {"steer_lb": 10000, "drive_lb": 8000, "wheelbase_in": 200, "fifth_wheel_in": 10},`,
+    `"trailer": {"length_in": 636, "kingpin_in": 36, "body_lb": 10000, "body_center_in": 316,`,
+    `"slider": {"weight_lb": 4000, "first_hole_in": 400, "spacing_in": 10, "holes": 11}}}},`,
+    `"limits": {"none": {}, "highway": {"steer_lb": 12000, "drive_lb": 34000,`,
+    `"trailer_lb": 34000, "gross_lb": 80000}}, "exercises": [`,
+  ]
+  head.join("\n") + "\n" + exercises.join(",\n") + `]}`
+}

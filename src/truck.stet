@@ -1,5 +1,7 @@
 // A tractor with one semitrailer, the loads on its axles and the limits on those.
 
+import json { Json }
+
 // These are far beyond any truck. They keep the lever balances exact in 64 bits, and the old
 // module's floating point well within a pound.
 pub type Pounds = Int where 0 <= it <= 1_000_000_000
@@ -54,6 +56,9 @@ pub data Limits {
   gross_lb: Pounds? = none,
   span_in: Inches? = none,  // from the kingpin to the middle of the trailer's axles
 }
+
+Rig is Json
+Limits is Json
 
 // Returns the distance from the kingpin to the middle of the axles, when they're locked in a hole.
 pub fn Trailer.span_in(self, hole: Hole) -> Length {

@@ -1,0 +1,53 @@
+// Reads a workbook, which is a JSON file of rigs, sets of limits, and exercises that name them.
+
+import json { Json }
+import scan
+import ./balance { Cargo, Pallet }
+import ./slider { Problem }
+import ./truck { Hole, Limits, Rig }
+
+pub data Exercise { name: Text, problem: Problem }
+
+pub data BadWorkbook { message: Text }
+
+data Workbook is Json { rigs: Map<Text, Rig>, limits: Map<Text, Limits>, exercises: List<Entry> }
+
+// An exercise as it's written in the file.
+data Entry { name: Text, rig: Text, limits: Text, hole: Hole, pallets: List<Pallet> }
+
+pub fn read(source: Str) -> List<Exercise> {
+  // It's strict because a misspelled limit would otherwise go unchecked.
+  workbook = json.decode_strict<Workbook>(source) catch e { fail bad_json(source, e) }
+  workbook.exercises.map(entry => workbook.exercise(entry))
+}
+
+fn bad_json(source: Str, error: json.Error) -> BadWorkbook {
+  line = if error.offset is some(at) { "line {scan.position(source, at).line}: " } else { "" }
+  path = if error.path.is_empty() { "" } else { "{error.path}: " }
+  reason = "{error.reason}"
+
+  // The reason for an unknown name already begins with its line.
+  BadWorkbook { message: "{line}{path}{reason.trim_prefix(line)}" }
+}
+
+fn Workbook.exercise(self, entry: Entry) -> Exercise {
+  rig = @rigs.get(entry.rig) else fail entry.mistake("there's no rig named {entry.rig}")
+  limits =
+    @limits.get(entry.limits) else fail entry.mistake("there are no limits named {entry.limits}")
+
+  holes = rig.trailer.slider.holes
+  if entry.hole > holes {
+    fail entry.mistake("there's no hole {entry.hole}, since the last is {holes}")
+  }
+
+  if entry.pallets.find_where(pallet => pallet.center_in > rig.trailer.length_in) is some(at) {
+    fail entry.mistake("pallet {at + 1} is behind the trailer")
+  }
+
+  cargo = Cargo.of(entry.pallets) else fail entry.mistake("the cargo is over a billion pounds")
+  Exercise { name: entry.name, problem: Problem { rig, cargo, limits, hole: entry.hole } }
+}
+
+fn Entry.mistake(self, reason: Str) -> BadWorkbook {
+  BadWorkbook { message: "exercise {@name}: {reason}" }
+}

@@ -1,0 +1,51 @@
+import ./samples { cargo_of, highway, van, workbook_of }
+
+fn sample() -> Text {
+  workbook_of([
+    `{"name": "A", "rig": "van", "limits": "highway", "hole": 3,`
+      + `"pallets": [{"weight_lb": 900, "center_in": 24}, {"weight_lb": 700, "center_in": 636}]}`,
+  ])
+}
+
+test "an exercise gets the rig and the limits that it names" {
+  cargo = cargo_of([(900, 24), (700, 636)])
+  expect read(sample())
+    == [Exercise { name: "A", problem: Problem { rig: van, cargo, limits: highway, hole: 3 } }]
+}
+
+// Returns what's said of the sample after one change.
+fn complaint(before: Str, after: Str) -> Text {
+  _ = read(sample().replace(before, after)) catch e { return e.message }
+  "accepted"
+}
+
+test "a mistake is refused, with where it is" {
+  expect complaint(`"rig": "van"`, `"rig": "bus"`) == "exercise A: there's no rig named bus"
+  expect complaint(`"limits": "highway"`, `"limits": "city"`)
+    == "exercise A: there are no limits named city"
+  expect complaint(`"hole": 3`, `"hole": 11`) == "accepted"
+  expect complaint(`"hole": 3`, `"hole": 12`)
+    == "exercise A: there's no hole 12, since the last is 11"
+  expect complaint(`"hole": 3`, `"hole": 0`) == "line 7: exercises[0].hole: must be 1 to 10000"
+  expect complaint(`"center_in": 636`, `"center_in": 637`)
+    == "exercise A: pallet 2 is behind the trailer"
+  expect complaint(`900`, `1000000000`) == "exercise A: the cargo is over a billion pounds"
+  expect complaint(`900`, `-1`)
+    == "line 7: exercises[0].pallets[0].weight_lb: must be 0 to 1000000000"
+  expect complaint(`900`, `900.5`)
+    == "line 7: exercises[0].pallets[0].weight_lb: must be a whole number"
+  expect complaint(`gross_lb`, `gros_lb`)
+    == "line 6: limits.highway.gros_lb: gros_lb isn't allowed here. Did you mean gross_lb?"
+  expect complaint(`"none"`, `"highway"`) == "line 5: limits.highway: appears twice"
+  expect complaint(`"holes": 11`, `"holes": 21`) == "accepted"
+  expect complaint(`"holes": 11`, `"holes": 22`)
+    == "line 3: rigs.van.trailer: the last hole is behind the trailer"
+  expect complaint(`316`, `637`)
+    == "line 3: rigs.van.trailer: the body's center is behind the trailer"
+  expect complaint(`"wheelbase_in": 200`, `"wheelbase_in": 0`)
+    == "line 2: rigs.van.tractor.wheelbase_in: must be 1 to 10000"
+  expect complaint(`"wheelbase_in": 200`, `"wheelbase_in": 9`)
+    == "line 2: rigs.van.tractor: the fifth wheel is more than a wheelbase from the drive axles"
+  expect complaint(`"kingpin_in": 36,`, "") == "line 3: rigs.van.trailer.kingpin_in: is needed"
+  expect complaint(`]}]}`, `]}`) == "line 7: must be JSON, but ends too soon"
+}
