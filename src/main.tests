@@ -1,0 +1,77 @@
+// These tests run the real main, with the real C module, on a simulated machine.
+import server/scenarios { CommandResult, run_command, write_file }
+import ./samples { workbook_of }
+
+// An exercise on the van, with one pallet. `more` is any further fields.
+fn exercise(limits: Str, hole: Int, weight_lb: Int, center_in: Int, more: Str = "") -> Text {
+  pallet = `{"weight_lb": ` + "{weight_lb}" + `, "center_in": ` + "{center_in}" + `}`
+  `{"name": "A", "rig": "van", "limits": "`
+    + limits
+    + `", "hole": `
+    + "{hole}"
+    + `, "pallets": [`
+    + pallet
+    + `]`
+    + more
+    + `}`
+}
+
+fn with_workbook(exercises: [Str], scene: fn()) {
+  scenarios.run(main, autostart: false, () => {
+    write_file("book.json", workbook_of(exercises))
+    scene()
+  })
+}
+
+test "the key gives loads, workable holes and a recommendation" with scenarios {
+  key = """
+    A
+      In hole 1: over a limit
+        steer    10,850 lb  limit 12,000
+        drive    24,150 lb  limit 34,000
+        trailer  37,000 lb  limit 34,000  over by 3,000
+        gross    72,000 lb  limit 80,000
+        span        400 in
+      Workable holes: 5 to 11
+      Recommended: slide the axles back to hole 5 (steer 11,000, drive 27,000, trailer 34,000)
+
+    1 exercise.
+
+    """
+  with_workbook([exercise("highway", 1, 40_000, 296)], () => {
+    expect run_command("book.json") == CommandResult { stdout: key }
+  })
+}
+
+test "each verdict and each kind of advice" with scenarios {
+  (entry, verdict, advice) = each(
+    (exercise("highway", 6, 40_000, 296), "workable", "stay in hole 6"),
+    (exercise("highway", 11, 40_000, 236), "over a limit", "slide the axles forward to hole 8"),
+    (exercise("highway", 6, 48_001, 296), "over a limit", "take weight off"),
+    (exercise("highway", 6, 40_000, 600), "over a limit, and tips", "rework the load"),
+    (exercise("none", 4, 10_000, 636), "tips", "slide the axles back to hole 5"),
+  )
+  with_workbook([entry], () => {
+    key = run_command("book.json").stdout
+    expect key.contains(": {verdict}\n") and key.contains("Recommended: {advice}")
+  })
+}
+
+test "a name can't break the key's lines, or control the terminal" with scenarios {
+  with_workbook([exercise("none", 1, 0, 0).replace(`"A"`, `"A\n\u001b"`)], () => {
+    expect run_command("book.json").stdout.starts_with("A\u{fffd}\u{fffd}\n")
+  })
+}
+
+test "a mistake anywhere in the workbook means that no key is printed" with scenarios {
+  with_workbook([exercise("highway", 1, 0, 0), exercise("city", 1, 0, 0)], () => {
+    expect run_command("book.json") == CommandResult {
+      exit_code: 2,
+      stderr: "axle-key: book.json: exercise A: there are no limits named city\n",
+    }
+
+    expect run_command("lost.json")
+      == CommandResult { exit_code: 2, stderr: "axle-key: \"lost.json\": no such file or folder\n" }
+    expect run_command("").exit_code == 2
+  })
+}

@@ -1,0 +1,84 @@
+// Words the answer key.
+
+import printf
+import unicode
+import ./slider { Setting, Solution }
+import ./truck { Hole, Limits }
+import ./workbook { Exercise }
+
+// Returns the answers to one exercise.
+pub fn answers(exercise: Exercise, solution: Solution) -> Text {
+  given = solution.given
+  printf.replace_control_chars(exercise.name)
+    + "\n"
+    + "  In hole {given.hole}: {verdict(given)}\n"
+    + indented(scale_ticket(given, exercise.problem.limits))
+    + "  Workable holes: {hole_list(solution.workable_holes())}\n"
+    + "  Recommended: {advice(solution)}\n"
+}
+
+fn verdict(setting: Setting) -> Str {
+  match (setting.meets_limits(), setting.tips) {
+    (true, false) => "workable"
+    (true, true) => "tips"
+    (false, false) => "over a limit"
+    (false, true) => "over a limit, and tips"
+  }
+}
+
+fn scale_ticket(setting: Setting, limits: Limits) -> Text {
+  Setting { loads, excess, .. } = setting
+  rows = [
+    ticket_row("steer", loads.steer_lb, "lb", limits.steer_lb, excess.steer_lb),
+    ticket_row("drive", loads.drive_lb, "lb", limits.drive_lb, excess.drive_lb),
+    ticket_row("trailer", loads.trailer_lb, "lb", limits.trailer_lb, excess.trailer_lb),
+    ticket_row("gross", loads.gross_lb(), "lb", limits.gross_lb, excess.gross_lb),
+    ticket_row("span", setting.span_in, "in", limits.span_in, excess.span_in),
+  ]
+  unicode.format_table(rows, [:left, :right])
+}
+
+fn ticket_row(label: Str, value: Int, unit: Str, limit: Int?, excess: Int) -> List<Text> {
+  var row: List<Text> = [label, "{value.with_commas()} {unit}"]
+  if limit is some(most) { row.push("limit {most.with_commas()}") }
+  if excess > 0 { row.push("over by {excess.with_commas()}") }
+  row
+}
+
+fn advice(solution: Solution) -> Text {
+  best = solution.recommended else {
+    is_overweight = solution.given.excess.gross_lb > 0
+    return if is_overweight {
+      "take weight off"
+    } else {
+      "rework the load, as sliding isn't enough"
+    }
+  }
+
+  holes_back = best.hole - solution.given.hole
+  if holes_back == 0 { return "stay in hole {best.hole}" }
+
+  direction = if holes_back > 0 { "back" } else { "forward" }
+  "slide the axles {direction} to hole {best.hole} (steer {best.loads.steer_lb.with_commas()}, "
+    + "drive {best.loads.drive_lb.with_commas()}, trailer {best.loads.trailer_lb.with_commas()})"
+}
+
+// Takes holes in rising order, and writes each run of them as a range.
+fn hole_list(holes: [Hole]) -> Text {
+  if holes.is_empty() { return "none" }
+
+  var runs = List<(Hole, Hole)>()
+  for hole in holes {
+    if edit runs.last() is some(run) and run.1 + 1 == hole {
+      run.1 = hole
+    } else {
+      runs.push((hole, hole))
+    }
+  }
+
+  runs
+    .map(((first, last)) => if first == last { "{first}" } else { "{first} to {last}" })
+    .join(", ")
+}
+
+fn indented(text: Str) -> Text { text.lines().map(line => "    {line}\n").join("") }
