@@ -1,27 +1,40 @@
 // axle-key WORKBOOK
 //
-// Prints the answer key to a workbook of loading exercises.
+// Prints the answer key to a workbook of loading exercises. It exits with 1 if a printed answer
+// needs correcting, with 2 if it can't use the workbook, and with 3 if output was lost.
 
 import cli
 import io
 import printf
+import ./old_module { OldModule }
+import ./recheck
 import ./report
 import ./slider
 import ./workbook { Exercise }
 
-// Works out the axle loads and the slider holes for each exercise in a workbook.
+// Works out the axle loads and slider holes for each exercise, and rechecks its printed answers.
 data Options {
   workbook: cli.File,  // a JSON file of rigs, limits and exercises
 }
 
 Options is cli.Cli { workbook as "WORKBOOK" }
 
-fn print_key(exercises: [Exercise]) {
+// Returns the number of printed answers that need correcting.
+fn print_key(exercises: [Exercise]) -> Size {
+  var to_correct: Size = 0
   for exercise in exercises {
-    io.write_stdout(report.answers(exercise, slider.solve(exercise.problem)) + "\n")
+    problem = exercise.problem
+    solution = slider.solve(problem)
+    wrong = recheck.wrong_answers(exercise.printed, solution, problem.limits)
+    old_loads =
+      OldModule.mid_trailer_loads(problem.rig, solution.given.span_in, problem.cargo.weight_lb)
+    corrections = report.corrections(wrong, solution, old_loads)
+    to_correct += corrections.size
+    io.write_stdout(report.answers(exercise, solution) + corrections.join("") + "\n")
   }
 
-  io.write_stdout("{exercises.size.with_noun("exercise")}.\n")
+  io.write_stdout(report.summary(exercises.size, to_correct))
+  to_correct
 }
 
 fn main() -> u8 {
@@ -32,6 +45,9 @@ fn main() -> u8 {
     return 2
   }
 
-  print_key(exercises) catch e { return io.report(3, "axle-key: output was lost: {e}") }
-  0
+  to_correct = print_key(exercises) catch e {
+    return io.report(3, "axle-key: output was lost: {e}")
+  }
+
+  if to_correct > 0 { 1 } else { 0 }
 }

@@ -35,7 +35,7 @@ test "the key gives loads, workable holes and a recommendation" with scenarios {
       Workable holes: 5 to 11
       Recommended: slide the axles back to hole 5 (steer 11,000, drive 27,000, trailer 34,000)
 
-    1 exercise.
+    1 exercise, 0 printed answers to correct. The rounding allowance is 1 lb on each axle group.
 
     """
   with_workbook([exercise("highway", 1, 40_000, 296)], () => {
@@ -54,6 +54,39 @@ test "each verdict and each kind of advice" with scenarios {
   with_workbook([entry], () => {
     key = run_command("book.json").stdout
     expect key.contains(": {verdict}\n") and key.contains("Recommended: {advice}")
+  })
+}
+
+test "each wrong printed answer is corrected" with scenarios {
+  // The drive load is the old module's for this cargo, and the others are slips.
+  printed = `, "printed": {"steer_lb": 10580, "drive_lb": 22060, "trailer_lb": 3700,`
+    + `"gross_lb": 72001, "legal": true, "workable_holes": [4, 1, 2, 2], "recommended_hole": 1}`
+  ending = """
+      Correct steer: printed 10,580, should be 10,850
+      Correct drive: printed 22,060, should be 24,150 (it took the cargo to be mid-trailer)
+      Correct trailer: printed 3,700, should be 37,000
+      Correct gross: printed 72,001, should be 72,000
+      Correct legal: printed yes, should be no
+      Correct workable holes: printed 1 to 2, 4, should be 5 to 11
+      Correct recommended hole: printed 1, should be 5
+
+    1 exercise, 7 printed answers to correct. The rounding allowance is 1 lb on each axle group.
+
+    """
+  with_workbook([exercise("highway", 1, 40_000, 296, printed)], () => {
+    run = run_command("book.json")
+    expect run.exit_code == 1 and run.stdout.ends_with(ending)
+  })
+}
+
+test "the old module's answers stand for centered cargo" with scenarios {
+  // The new drive load is 10,854.
+  printed = `, "printed": {"steer_lb": 10150, "drive_lb": 10853, "trailer_lb": 11008}`
+  with_workbook([exercise("highway", 1, 12, 318, printed)], () => {
+    run = run_command("book.json")
+    expect run.exit_code == 0
+      and run.stdout.contains("10,854")
+      and not run.stdout.contains("Correct")
   })
 }
 

@@ -2,8 +2,10 @@
 
 import printf
 import unicode
+import ./balance { rounding_allowance_lb }
+import ./recheck { Printed }
 import ./slider { Setting, Solution }
-import ./truck { Hole, Limits }
+import ./truck { Hole, Limits, Loads }
 import ./workbook { Exercise }
 
 // Returns the answers to one exercise.
@@ -15,6 +17,53 @@ pub fn answers(exercise: Exercise, solution: Solution) -> Text {
     + indented(scale_ticket(given, exercise.problem.limits))
     + "  Workable holes: {hole_list(solution.workable_holes())}\n"
     + "  Recommended: {advice(solution)}\n"
+}
+
+// Returns a line for each wrong answer. `old_loads` are those of the old module.
+pub fn corrections(wrong: Printed, solution: Solution, old_loads: Loads) -> List<Text> {
+  loads = solution.given.loads
+  var lines = List<Text>()
+  for (label, printed, actual, old_lb) in [
+    ("steer", wrong.steer_lb, loads.steer_lb, old_loads.steer_lb),
+    ("drive", wrong.drive_lb, loads.drive_lb, old_loads.drive_lb),
+    ("trailer", wrong.trailer_lb, loads.trailer_lb, old_loads.trailer_lb),
+    ("gross", wrong.gross_lb, loads.gross_lb(), loads.gross_lb()),
+  ] {
+    load = printed else continue
+    is_old_answer = (load - old_lb).abs() <= rounding_allowance_lb
+      and (actual - old_lb).abs() > rounding_allowance_lb
+    cause = if is_old_answer { " (it took the cargo to be mid-trailer)" } else { "" }
+    lines.push(correction(label, load.with_commas(), actual.with_commas() + cause))
+  }
+
+  if wrong.legal is some(legal) {
+    lines.push(correction("legal", yes_or_no(legal), yes_or_no(not legal)))
+  }
+
+  if wrong.workable_holes is some(holes) {
+    printed = hole_list(Set.of(holes).keys().sorted())
+    lines.push(correction("workable holes", printed, hole_list(solution.workable_holes())))
+  }
+
+  if wrong.recommended_hole is some(hole) {
+    right = if solution.recommended is some(best) { "{best.hole}" } else { "none" }
+    lines.push(correction("recommended hole", "{hole}", right))
+  }
+
+  lines
+}
+
+pub fn summary(exercises: Size, corrections: Size) -> Text {
+  "{exercises.with_noun("exercise")}, {corrections.with_noun("printed answer")} to correct. "
+    + "The rounding allowance is {rounding_allowance_lb} lb on each axle group.\n"
+}
+
+fn correction(label: Str, printed: Str, right: Str) -> Text {
+  "  Correct {label}: printed {printed}, should be {right}\n"
+}
+
+fn yes_or_no(answer: Bool) -> Str {
+  if answer { "yes" } else { "no" }
 }
 
 fn verdict(setting: Setting) -> Str {

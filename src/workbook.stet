@@ -3,17 +3,25 @@
 import json { Json }
 import scan
 import ./balance { Cargo, Pallet }
+import ./recheck { Printed }
 import ./slider { Problem }
 import ./truck { Hole, Limits, Rig }
 
-pub data Exercise { name: Text, problem: Problem }
+pub data Exercise { name: Text, problem: Problem, printed: Printed = Printed {} }
 
 pub data BadWorkbook { message: Text }
 
 data Workbook is Json { rigs: Map<Text, Rig>, limits: Map<Text, Limits>, exercises: List<Entry> }
 
 // An exercise as it's written in the file.
-data Entry { name: Text, rig: Text, limits: Text, hole: Hole, pallets: List<Pallet> }
+data Entry {
+  name: Text,
+  rig: Text,
+  limits: Text,
+  hole: Hole,
+  pallets: List<Pallet>,
+  printed: Printed = Printed {},
+}
 
 pub fn read(source: Str) -> List<Exercise> {
   // It's strict because a misspelled limit would otherwise go unchecked.
@@ -45,7 +53,8 @@ fn Workbook.exercise(self, entry: Entry) -> Exercise {
   }
 
   cargo = Cargo.of(entry.pallets) else fail entry.mistake("the cargo is over a billion pounds")
-  Exercise { name: entry.name, problem: Problem { rig, cargo, limits, hole: entry.hole } }
+  problem = Problem { rig, cargo, limits, hole: entry.hole }
+  Exercise { name: entry.name, problem, printed: entry.printed }
 }
 
 fn Entry.mistake(self, reason: Str) -> BadWorkbook {

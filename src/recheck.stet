@@ -1,0 +1,94 @@
+// Rechecks the answers that were printed for an exercise.
+
+import json { Json }
+import ./balance { rounding_allowance_lb }
+import ./slider { Solution }
+import ./truck { Hole, Limits, Load }
+
+// An answer that's left out wasn't printed. The first five are for the exercise's own hole.
+pub data Printed is Json {
+  steer_lb: Load? = none,
+  drive_lb: Load? = none,
+  trailer_lb: Load? = none,
+  gross_lb: Load? = none,
+  legal: Bool? = none,
+  workable_holes: List<Hole>? = none,  // in any order
+  recommended_hole: Hole? = none,      // any workable hole is a right answer
+}
+
+// Returns just the printed answers that need correcting.
+pub fn wrong_answers(printed: Printed, solution: Solution, limits: Limits) -> Printed {
+  spec actual = solution.given.loads
+  claim marks(
+    result.steer_lb,
+    printed.steer_lb,
+    is_near(printed.steer_lb, actual.steer_lb, limits.steer_lb),
+  )
+  claim marks(
+    result.drive_lb,
+    printed.drive_lb,
+    is_near(printed.drive_lb, actual.drive_lb, limits.drive_lb),
+  )
+  claim marks(
+    result.trailer_lb,
+    printed.trailer_lb,
+    is_near(printed.trailer_lb, actual.trailer_lb, limits.trailer_lb),
+  )
+  claim marks(
+    result.gross_lb,
+    printed.gross_lb,
+    printed.gross_lb is some(gross)
+      and gross == actual.steer_lb + actual.drive_lb + actual.trailer_lb,
+  )
+  claim marks(result.legal, printed.legal, printed.legal == solution.given.is_workable())
+  claim marks(
+    result.workable_holes,
+    printed.workable_holes,
+    printed.workable_holes is some(holes)
+      and every hole: Hole { holes.has(hole) == works(solution, hole) },
+  )
+  claim marks(
+    result.recommended_hole,
+    printed.recommended_hole,
+    printed.recommended_hole is some(hole) and works(solution, hole),
+  )
+
+  loads = solution.given.loads
+  workable = Set.of(solution.workable_holes())
+  Printed {
+    steer_lb: wrong_load(printed.steer_lb, loads.steer_lb, limits.steer_lb),
+    drive_lb: wrong_load(printed.drive_lb, loads.drive_lb, limits.drive_lb),
+    trailer_lb: wrong_load(printed.trailer_lb, loads.trailer_lb, limits.trailer_lb),
+    gross_lb: unless(printed.gross_lb, gross => gross == loads.gross_lb()),
+    legal: unless(printed.legal, legal => legal == solution.given.is_workable()),
+    workable_holes: unless(printed.workable_holes, holes => Set.of(holes) == workable),
+    recommended_hole: unless(printed.recommended_hole, hole => workable.has(hole)),
+  }
+}
+
+// A load that's within the allowance is still wrong if it would mislead about its limit.
+fn wrong_load(printed: Load?, actual: Load, limit: Int?) -> Load? {
+  load = try printed
+  crosses_limit = limit is some(most) and (load > most) != (actual > most)
+  if crosses_limit or (load - actual).abs() > rounding_allowance_lb { load } else { none }
+}
+
+fn unless<T: Copy>(answer: T?, is_right: fn(T) -> Bool) -> T? {
+  if is_right(try answer) { none } else { answer }
+}
+
+// An answer is marked for correction exactly when it isn't right.
+spec fn marks<T: Exact>(marked: T?, printed: T?, is_right: Bool) -> Bool {
+  if is_right { marked is none } else { marked == printed }
+}
+
+// The printed load is within a pound, and on the same side of its limit.
+spec fn is_near(printed: Int?, actual: Int, limit: Int?) -> Bool {
+  load = printed else return false
+  if limit is some(most) and min(load, actual) <= most < max(load, actual) { return false }
+  actual - 1 <= load <= actual + 1
+}
+
+spec fn works(solution: Solution, hole: Int) -> Bool {
+  any setting in solution.settings { setting.hole == hole and setting.is_workable() }
+}

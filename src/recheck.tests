@@ -1,0 +1,44 @@
+import ./samples { cargo_of, highway, van }
+import ./slider { Problem }
+
+// In hole 5, the loads are 11,000, 27,000 and 34,000 lb. Holes 5 to 11 are workable.
+fn recheck(printed: Printed, limits: Limits = highway) -> Printed {
+  problem = Problem { rig: van, cargo: cargo_of([(40_000, 296)]), limits, hole: 5 }
+  wrong_answers(printed, slider.solve(problem), limits)
+}
+
+test "right answers stand" {
+  printed = each(
+    Printed {},
+    Printed { steer_lb: 11_000, drive_lb: 27_000, trailer_lb: 34_000, gross_lb: 72_000 },
+    Printed { steer_lb: 11_001, drive_lb: 26_999, trailer_lb: 33_999 },
+    Printed { legal: true, workable_holes: [5, 6, 7, 8, 9, 10, 11], recommended_hole: 5 },
+    Printed { workable_holes: [11, 10, 9, 8, 7, 6, 5, 5], recommended_hole: 11 },
+  )
+  expect recheck(printed) == Printed {}
+}
+
+test "wrong answers are all found" {
+  printed = each(
+    Printed { steer_lb: 11_002, drive_lb: 26_998, trailer_lb: 33_998, gross_lb: 72_001 },
+    Printed { legal: false, workable_holes: [], recommended_hole: 4 },
+    Printed { workable_holes: [5, 6, 7, 8, 9, 10], recommended_hole: 12 },
+    Printed { workable_holes: [4, 5, 6, 7, 8, 9, 10, 11] },
+  )
+  expect recheck(printed) == printed
+}
+
+test "a load that's a pound off is wrong if that puts it across its limit" {
+  expect recheck(Printed { trailer_lb: 34_001 }) == Printed { trailer_lb: 34_001 }
+  expect recheck(Printed { trailer_lb: 34_001 }, Limits {}) == Printed {}
+  expect recheck(Printed { drive_lb: 26_999 }, Limits { drive_lb: 26_999 })
+    == Printed { drive_lb: 26_999 }
+}
+
+test "when no hole works, only an empty list is right" {
+  limits = Limits { gross_lb: 71_999 }
+  expect recheck(Printed { legal: false, workable_holes: [] }, limits) == Printed {}
+
+  wrong = Printed { legal: true, workable_holes: [5], recommended_hole: 5 }
+  expect recheck(wrong, limits) == wrong
+}
