@@ -1,4 +1,4 @@
-// axle-key WORKBOOK
+// axle-key [--holes] [--compare] WORKBOOK
 //
 // Prints the answer key to a workbook of loading exercises. It exits with 1 if a printed answer
 // needs correcting, with 2 if it can't use the workbook, and with 3 if output was lost.
@@ -15,12 +15,14 @@ import ./workbook { Exercise }
 // Works out the axle loads and slider holes for each exercise, and rechecks its printed answers.
 data Options {
   workbook: cli.File,  // a JSON file of rigs, limits and exercises
+  holes: Bool,         // also show the loads in every hole
+  compare: Bool,       // also show the loads that the old mid-trailer calculation gives
 }
 
 Options is cli.Cli { workbook as "WORKBOOK" }
 
 // Returns the number of printed answers that need correcting.
-fn print_key(exercises: [Exercise]) -> Size {
+fn print_key(exercises: [Exercise], options: Options) -> Size {
   var to_correct: Size = 0
   for exercise in exercises {
     problem = exercise.problem
@@ -30,7 +32,11 @@ fn print_key(exercises: [Exercise]) -> Size {
       OldModule.mid_trailer_loads(problem.rig, solution.given.span_in, problem.cargo.weight_lb)
     corrections = report.corrections(wrong, solution, old_loads)
     to_correct += corrections.size
-    io.write_stdout(report.answers(exercise, solution) + corrections.join("") + "\n")
+
+    var text = report.answers(exercise, solution)
+    if options.compare { text += report.old_answer(old_loads) }
+    if options.holes { text += report.hole_table(solution) }
+    io.write_stdout(text + corrections.join("") + "\n")
   }
 
   io.write_stdout(report.summary(exercises.size, to_correct))
@@ -45,7 +51,7 @@ fn main() -> u8 {
     return 2
   }
 
-  to_correct = print_key(exercises) catch e {
+  to_correct = print_key(exercises, options) catch e {
     return io.report(3, "axle-key: output was lost: {e}")
   }
 

@@ -90,6 +90,22 @@ test "the old module's answers stand for centered cargo" with scenarios {
   })
 }
 
+test "--compare shows the old loads, and --holes shows every hole" with scenarios {
+  first_rows = """
+      In every hole:
+        hole  span   steer   drive  trailer
+           1   400  10,850  24,150   37,000  over a limit
+    """
+  with_workbook([exercise("highway", 1, 40_000, 296)], () => {
+    compared = run_command("--compare book.json").stdout
+    expect compared.contains("\n  Old calculation: steer 10,740, drive 22,060, trailer 39,200\n")
+
+    key = run_command("--holes book.json").stdout
+    expect key.contains(first_rows)
+    expect key.contains("\n      11   500  11,180  30,420   30,400  workable\n\n")
+  })
+}
+
 test "a name can't break the key's lines, or control the terminal" with scenarios {
   with_workbook([exercise("none", 1, 0, 0).replace(`"A"`, `"A\n\u001b"`)], () => {
     expect run_command("book.json").stdout.starts_with("A\u{fffd}\u{fffd}\n")

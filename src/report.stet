@@ -19,6 +19,22 @@ pub fn answers(exercise: Exercise, solution: Solution) -> Text {
     + "  Recommended: {advice(solution)}\n"
 }
 
+// Returns a table of the loads in every hole.
+pub fn hole_table(solution: Solution) -> Text {
+  var rows: List<List<Text>> = [["hole", "span", "steer", "drive", "trailer"]]
+  for setting in solution.settings {
+    Loads { steer_lb, drive_lb, trailer_lb } = setting.loads
+    numbers: List<Int> = [setting.hole, setting.span_in, steer_lb, drive_lb, trailer_lb]
+    var row = numbers.map(number => number.with_commas())
+    row.push(verdict(setting))
+    rows.push(row)
+  }
+
+  "  In every hole:\n" + indented(unicode.format_table(rows, [:right; 5]))
+}
+
+pub fn old_answer(old_loads: Loads) -> Text { "  Old calculation: {load_list(old_loads)}\n" }
+
 // Returns a line for each wrong answer. `old_loads` are those of the old module.
 pub fn corrections(wrong: Printed, solution: Solution, old_loads: Loads) -> List<Text> {
   loads = solution.given.loads
@@ -108,8 +124,12 @@ fn advice(solution: Solution) -> Text {
   if holes_back == 0 { return "stay in hole {best.hole}" }
 
   direction = if holes_back > 0 { "back" } else { "forward" }
-  "slide the axles {direction} to hole {best.hole} (steer {best.loads.steer_lb.with_commas()}, "
-    + "drive {best.loads.drive_lb.with_commas()}, trailer {best.loads.trailer_lb.with_commas()})"
+  "slide the axles {direction} to hole {best.hole} ({load_list(best.loads)})"
+}
+
+fn load_list(loads: Loads) -> Text {
+  "steer {loads.steer_lb.with_commas()}, drive {loads.drive_lb.with_commas()}, "
+    + "trailer {loads.trailer_lb.with_commas()}"
 }
 
 // Takes holes in rising order, and writes each run of them as a range.
