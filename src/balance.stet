@@ -7,6 +7,9 @@ import ./truck { Inches, Length, Loads, Pounds, Rig }
 // The most that rounding can put between the old and new loads on one axle group.
 pub const rounding_allowance_lb = 1
 
+// The heaviest body and cargo, on the longest lever that the types allow.
+const most_moment = 2_000_000_000 * 20_000
+
 pub data Pallet is Json {
   weight_lb: Pounds,
   center_in: Inches,  // from the trailer's nose
@@ -39,7 +42,13 @@ pub fn Cargo.of(pallets: [Pallet]) -> Cargo? {
 
 // Divides to the nearest whole number. A half goes up, whatever the sign.
 fn nearest(numerator: Int, denominator: Int) -> Int {
-  require denominator > 0
+  require 0 < denominator <= 100_000_000
+  require -most_moment * 10_000 <= numerator <= most_moment * 10_000
+  claim if -most_moment * denominator <= numerator <= most_moment * denominator {
+    -most_moment <= result <= most_moment
+  }
+
+  claim never panics
   claim -denominator < 2 * (result * denominator - numerator) <= denominator
 
   (2 * numerator + denominator).floor_div(2 * denominator)
@@ -47,6 +56,7 @@ fn nearest(numerator: Int, denominator: Int) -> Int {
 
 // Returns the loads when the trailer's axles are `span_in` behind the kingpin.
 pub fn axle_loads(rig: Rig, cargo: Cargo, span_in: Length) -> Loads {
+  claim never panics
   claim adds_up(rig, cargo, result)
   claim is_balanced(rig, cargo, span_in, result)
 
@@ -61,6 +71,11 @@ pub fn axle_loads(rig: Rig, cargo: Cargo, span_in: Length) -> Loads {
   // is lost.
   on_kingpin_lb = nearest(moment, span_in)
   on_steer_lb = nearest(moment * tractor.fifth_wheel_in, span_in * tractor.wheelbase_in)
+  prove -most_moment <= moment <= most_moment
+  prove -most_moment * tractor.wheelbase_in
+    <= moment * tractor.fifth_wheel_in
+    <= most_moment * tractor.wheelbase_in
+  prove span_in * tractor.wheelbase_in >= tractor.wheelbase_in
   Loads {
     steer_lb: tractor.steer_lb + on_steer_lb,
     drive_lb: tractor.drive_lb + on_kingpin_lb - on_steer_lb,

@@ -48,7 +48,7 @@ test "each verdict and each kind of advice" with scenarios {
     (exercise("highway", 6, 40_000, 296), "workable", "stay in hole 6"),
     (exercise("highway", 11, 40_000, 236), "over a limit", "slide the axles forward to hole 8"),
     (exercise("highway", 6, 48_001, 296), "over a limit", "take weight off"),
-    (exercise("highway", 6, 40_000, 600), "over a limit, and tips", "rework the load"),
+    (exercise("highway", 6, 40_000, 600), "over a limit, and tips", "none, as sliding"),
     (exercise("none", 4, 10_000, 636), "tips", "slide the axles back to hole 5"),
   )
   with_workbook([entry], () => {

@@ -113,11 +113,7 @@ fn ticket_row(label: Str, value: Int, unit: Str, limit: Int?, excess: Int) -> Li
 fn advice(solution: Solution) -> Text {
   best = solution.recommended else {
     is_overweight = solution.given.excess.gross_lb > 0
-    return if is_overweight {
-      "take weight off"
-    } else {
-      "rework the load, as sliding isn't enough"
-    }
+    return if is_overweight { "take weight off" } else { "none, as sliding the axles isn't enough" }
   }
 
   holes_back = best.hole - solution.given.hole
