@@ -71,6 +71,8 @@ pub fn axle_loads(rig: Rig, cargo: Cargo, span_in: Length) -> Loads {
   // is lost.
   on_kingpin_lb = nearest(moment, span_in)
   on_steer_lb = nearest(moment * tractor.fifth_wheel_in, span_in * tractor.wheelbase_in)
+
+  // The steer share can't overflow, since the fifth wheel is within a wheelbase of the drive axles.
   prove -most_moment <= moment <= most_moment
   prove -most_moment * tractor.wheelbase_in
     <= moment * tractor.fifth_wheel_in
