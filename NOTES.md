@@ -16,3 +16,19 @@
 4. Every hole that works is listed, so I'm told that none works only when that's so.
 5. For cargo centered in the trailer, the old and new loads agree within the rounding allowance.
 6. A wrong printed answer is always corrected, and a right one never is.
+
+## Other rules
+- Limits are compared with the rounded loads, and a value right at its limit passes.
+- The load on the kingpin and the load on the steer axle are rounded to the nearest pound, with a half
+  going up. The drive and trailer axles take what's left.
+- A negative load is shown as it is. It's the weight that it would take to hold that group down.
+- If two workable holes are equally near, the one toward the front is recommended.
+- A pallet's center has to be on the trailer. Pallets have no size, so they may overlap.
+- The last hole and the body's center have to be on the trailer, and the fifth wheel within a
+  wheelbase of the drive axles.
+- A length is at most 10,000 inches, and a weight or an exercise's whole cargo at most a billion
+  pounds. The spec gives no such limits, but they keep the arithmetic exact.
+- An unknown or repeated field is a mistake, so that a misspelled limit can't go unchecked. After any
+  mistake in the workbook, no key is printed.
+- A correction blames the mid-trailer assumption when the printed load is within the allowance of the
+  old load, and the new load isn't.
