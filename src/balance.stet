@@ -59,6 +59,7 @@ pub fn axle_loads(rig: Rig, cargo: Cargo, span_in: Length) -> Loads {
   claim never panics
   claim adds_up(rig, cargo, result)
   claim is_balanced(rig, cargo, span_in, result)
+  claim is_rounded(rig, cargo, span_in, result)
 
   Rig { tractor, trailer } = rig
 
@@ -96,14 +97,12 @@ pub spec fn adds_up(rig: Rig, cargo: Cargo, loads: Loads) -> Bool {
 // rounded.
 pub spec fn is_balanced(rig: Rig, cargo: Cargo, span_in: Int, loads: Loads) -> Bool {
   Rig { tractor, trailer } = rig
-  about_kingpin = cargo.moment
-    - cargo.weight_lb * trailer.kingpin_in
-    + trailer.body_lb * (trailer.body_center_in - trailer.kingpin_in)
-  kingpin = (cargo.weight_lb + trailer.body_lb) * span_in - about_kingpin
+  rear = about_kingpin(rig, cargo)
+  kingpin = (cargo.weight_lb + trailer.body_lb) * span_in - rear
   about_steer = kingpin * (tractor.wheelbase_in - tractor.fifth_wheel_in)
   both_levers = span_in * tractor.wheelbase_in
 
-  is_within_a_pound(loads.trailer_lb - trailer.slider.weight_lb, about_kingpin, span_in)
+  is_within_a_pound(loads.trailer_lb - trailer.slider.weight_lb, rear, span_in)
     and is_within_a_pound(loads.drive_lb - tractor.drive_lb, about_steer, both_levers)
     and is_within_a_pound(
       loads.steer_lb - tractor.steer_lb,
@@ -114,4 +113,38 @@ pub spec fn is_balanced(rig: Rig, cargo: Cargo, span_in: Int, loads: Loads) -> B
 
 spec fn is_within_a_pound(pounds: Int, numerator: Int, denominator: Int) -> Bool {
   -denominator < pounds * denominator - numerator < denominator
+}
+
+// Says that the load on the kingpin and the load on the steer axle are each the nearest pound to
+// the exact value, with a half going up.
+pub spec fn is_rounded(rig: Rig, cargo: Cargo, span_in: Int, loads: Loads) -> Bool {
+  Rig { tractor, trailer } = rig
+  kingpin = (cargo.weight_lb + trailer.body_lb) * span_in - about_kingpin(rig, cargo)
+  on_steer_lb = loads.steer_lb - tractor.steer_lb
+
+  is_nearest_pound(on_steer_lb + loads.drive_lb - tractor.drive_lb, kingpin, span_in)
+    and is_nearest_pound(
+      on_steer_lb,
+      kingpin * tractor.fifth_wheel_in,
+      span_in * tractor.wheelbase_in,
+    )
+}
+
+// The exact value is at least `pounds` - 1/2, and is less than `pounds` + 1/2.
+spec fn is_nearest_pound(pounds: Int, numerator: Int, denominator: Int) -> Bool {
+  (2 * pounds - 1) * denominator <= 2 * numerator < (2 * pounds + 1) * denominator
+}
+
+// The moment of the cargo and the trailer's body about the kingpin.
+spec fn about_kingpin(rig: Rig, cargo: Cargo) -> Int {
+  trailer = rig.trailer
+  cargo.moment
+    - cargo.weight_lb * trailer.kingpin_in
+    + trailer.body_lb * (trailer.body_center_in - trailer.kingpin_in)
+}
+
+// The claims on `axle_loads` leave it no choice, not even of a pound.
+pub proof fn rounding_has_one_answer(rig: Rig, cargo: Cargo, span_in: Length, loads: Loads) {
+  require adds_up(rig, cargo, loads) and is_rounded(rig, cargo, span_in, loads)
+  claim loads == axle_loads(rig, cargo, span_in)
 }

@@ -26,6 +26,25 @@ test "a fifth wheel behind the drive axles takes weight off the steer axle" {
     == Loads { steer_lb: 9850, drive_lb: 11_150, trailer_lb: 11_000 }
 }
 
+test "a half goes up, on the kingpin and on the steer axle, whatever the sign" {
+  // Over the empty van's, the kingpin carries 1/2, -1/2, 10 and -10 lb. A twentieth goes to the
+  // steer.
+  expect van_loads([(1, 236)]) == (10_150, 10_851, 11_000)
+  expect van_loads([(1, 636)]) == (10_150, 10_850, 11_001)
+  expect van_loads([(10, 36)]) == (10_151, 10_859, 11_000)
+  expect van_loads([(20, 636)]) == (10_150, 10_840, 11_030)
+
+  // Here the kingpin's whole load is -1/2 lb, and then the steer axle's share of it is.
+  expect van_loads([(6001, 636)]) == (10_000, 8000, 20_001)
+  expect van_loads([(6020, 636)]) == (10_000, 7990, 20_030)
+}
+
+test "the steer axle's share comes from the kingpin's exact load, and not its rounded one" {
+  // The kingpin gains 9.75 lb. A twentieth of that rounds down, and a twentieth of 10 would round
+  // up.
+  expect van_loads([(10, 46)]) == (10_150, 10_860, 11_000)
+}
+
 test "cargo is refused only past the heaviest weight" {
   half = Pallet { weight_lb: 500_000_000, center_in: 10_000 }
   expect Cargo.of([half, half]) is not none

@@ -91,6 +91,7 @@ spec fn is_right(problem: Problem, setting: Setting) -> Bool {
   setting.span_in == slider.first_hole_in + (setting.hole - 1) * slider.spacing_in
     and balance.adds_up(problem.rig, problem.cargo, setting.loads)
     and balance.is_balanced(problem.rig, problem.cargo, setting.span_in, setting.loads)
+    and balance.is_rounded(problem.rig, problem.cargo, setting.span_in, setting.loads)
     and setting.meets_limits() == is_within(problem.limits, setting.loads, setting.span_in)
     and setting.is_workable()
       == (is_within(problem.limits, setting.loads, setting.span_in)

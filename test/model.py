@@ -34,6 +34,12 @@ def exact_loads(rig, pallets, span):
     return steer, drive, rear
 
 
+def rounded(exact):
+    """The rule in NOTES.md. The tractor's own weight is whole, so it doesn't affect the rounding."""
+    steer, on_tractor = (math.floor(load + Fraction(1, 2)) for load in (exact[0], sum(exact[:2])))
+    return [steer, on_tractor - steer, sum(exact) - on_tractor]
+
+
 def check(answer, rig, limits, exercise):
     slider = rig["trailer"]["slider"]
     tractor_lb = rig["tractor"]["steer_lb"] + rig["tractor"]["drive_lb"]
@@ -46,6 +52,7 @@ def check(answer, rig, limits, exercise):
         exact = exact_loads(rig, exercise["pallets"], span)
         assert sum(loads) == sum(exact), answer
         assert all(math.floor(e) <= load <= math.ceil(e) for load, e in zip(loads, exact)), answer
+        assert loads == rounded(exact), answer
 
         values = dict(zip(GROUPS, loads), gross_lb=sum(loads), span_in=span)
         stands = min(loads) >= 0 and loads[0] + loads[1] >= tractor_lb
