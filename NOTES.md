@@ -22,7 +22,8 @@
 - The load on the kingpin and the load on the steer axle are rounded to the nearest pound, with a half
   going up. The drive and trailer axles take what's left.
 - A negative load is shown as it is. It's the weight that it would take to hold that group down.
-- If two workable holes are equally near, the one toward the front is recommended.
+- If two workable holes are equally near, the one toward the front is recommended. That can happen,
+  since rounding can put the drive load a pound higher in one hole than in those on both sides.
 - A pallet's center has to be on the trailer. Pallets have no size, so they may overlap.
 - The last hole and the body's center have to be on the trailer, and the fifth wheel within a
   wheelbase of the drive axles.

@@ -77,6 +77,15 @@ pub fn solve(problem: Problem) -> Solution {
     }
   }
 
+  // Of two that are equally near, it's the one toward the front.
+  claim if result.recommended is some(best) {
+    every other in result.settings {
+      if other.is_workable() and other.hole < best.hole {
+        (best.hole - problem.hole).abs() < (other.hole - problem.hole).abs()
+      }
+    }
+  }
+
   var settings = List<Setting>()
   for at in 0..problem.rig.trailer.slider.holes { settings.push(setting_at(problem, at + 1)) }
 

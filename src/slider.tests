@@ -23,6 +23,12 @@ test "the nearest workable hole is recommended" {
   expect advice(load, limits, 11) == ([5, 6, 7, 8, 9], 9)
 }
 
+test "of two workable holes that are equally near, the front one is recommended" {
+  // The exact drive load rises with every hole, but rounding makes it 91,001, 91,002 and 91,001 lb
+  // in holes 5 to 7. So a limit can rule out the one in the middle.
+  expect advice((77_400, 0), Limits { drive_lb: 91_001 }, 6) == ([1, 2, 3, 4, 5, 7], 5)
+}
+
 test "each limit can rule out holes" {
   expect advice(load, Limits {}, 2) == ([1, 2, 3, 4, 5, 6, 7, 8, 9, 10, 11], 2)
   expect advice(load, Limits { steer_lb: 10_900 }, 2) == ([1, 2], 2)
