@@ -136,7 +136,7 @@ spec fn is_nearest_pound(pounds: Int, numerator: Int, denominator: Int) -> Bool 
 }
 
 // The moment of the cargo and the trailer's body about the kingpin.
-spec fn about_kingpin(rig: Rig, cargo: Cargo) -> Int {
+pub spec fn about_kingpin(rig: Rig, cargo: Cargo) -> Int {
   trailer = rig.trailer
   cargo.moment
     - cargo.weight_lb * trailer.kingpin_in

@@ -6,7 +6,7 @@
 import cli
 import io
 import printf
-import ./old_module { OldModule }
+import ./old_module
 import ./recheck
 import ./report
 import ./slider
@@ -28,8 +28,7 @@ fn print_key(exercises: [Exercise], options: Options) -> Size {
     problem = exercise.problem
     solution = slider.solve(problem)
     wrong = recheck.wrong_answers(exercise.printed, solution, problem.limits)
-    old_loads =
-      OldModule.mid_trailer_loads(problem.rig, solution.given.span_in, problem.cargo.weight_lb)
+    old_loads = old_module.old_loads(problem.rig, problem.cargo, solution.given.span_in)
     corrections = report.corrections(wrong, solution, old_loads)
     to_correct += corrections.size
 

@@ -1,6 +1,9 @@
 // These tests call the real C code.
 
+import sim
+import tasks
 import ./samples { highway, van }
+import ./truck { Trailer }
 
 test "the old calculation puts all cargo in the middle of the trailer" {
   // The trailer's axles take (40,000 × 282 + 10,000 × 280) / 400 = 35,200 lb. That leaves 14,800 lb
@@ -36,4 +39,50 @@ test "the limit check gives the answer that's claimed of it" (
   limits: Limits,
 ) {
   _ = OldModule.check_limits(loads, span_in, limits)
+}
+
+// The call panics if its answer breaks the port's guarded claim.
+test "the old calculation gives the answer that's claimed of it" (
+  rig: Rig,
+  span_in: Length,
+  cargo_lb: Pounds,
+) {
+  _ = OldModule.mid_trailer_loads(rig, span_in, cargo_lb)
+}
+
+test "an old load that's a pound or more from the exact one is refused" {
+  exact = Loads { steer_lb: 10_740, drive_lb: 22_060, trailer_lb: 39_200 }
+  expect is_mid_trailer(van, 400, 40_000, exact)
+
+  off = each(-1, 1, 900_000_000_000_000)
+  wrong = each(
+    Loads { ..exact, steer_lb: exact.steer_lb + off },
+    Loads { ..exact, drive_lb: exact.drive_lb + off },
+    Loads { ..exact, trailer_lb: exact.trailer_lb + off },
+  )
+  expect not is_mid_trailer(van, 400, 40_000, wrong)
+}
+
+test "the middle of a trailer may be on a half inch" {
+  // That half inch moves 40,000 × 0.5 / 400 = 50 lb to the trailer's axles.
+  rig = Rig { ..van, trailer: Trailer { ..van.trailer, length_in: 637 } }
+  expect OldModule.mid_trailer_loads(rig, 400, 40_000).trailer_lb == 39_250
+}
+
+fn panics(call: fn()) -> Bool {
+  sim.allow_panics(1)
+  tasks.isolated(() => call()) catch _ { return true }
+  false
+}
+
+test "a wrong load from C stops its caller" {
+  wrong = Loads { steer_lb: 10_740, drive_lb: 22_061, trailer_lb: 39_200 }
+  OldModule.mid_trailer_loads.answer_next(wrong)
+  expect panics(() => { _ = OldModule.mid_trailer_loads(van, 400, 40_000) })
+}
+
+test "a limit that C misses stops its caller" {
+  over = Loads { steer_lb: 12_001, drive_lb: 0, trailer_lb: 0 }
+  OldModule.check_limits.answer_next(Excess {})
+  expect panics(() => { _ = OldModule.check_limits(over, 400, highway) })
 }
