@@ -24,6 +24,11 @@ data Entry {
 }
 
 pub fn read(source: Str) -> List<Exercise> {
+  claim if succeeds { is_read_from(source, result) }
+  claim if json.decode_strict<Workbook>(source) returns workbook {
+    succeeds == every entry in workbook.exercises { is_usable(workbook, entry) }
+  }
+
   // It's strict because a misspelled limit would otherwise go unchecked.
   workbook = json.decode_strict<Workbook>(source) catch e { fail bad_json(source, e) }
   workbook.exercises.map(entry => workbook.exercise(entry))
@@ -39,6 +44,9 @@ fn bad_json(source: Str, error: json.Error) -> BadWorkbook {
 }
 
 fn Workbook.exercise(self, entry: Entry) -> Exercise {
+  claim succeeds == is_usable(self, entry)
+  claim if succeeds { is_as_written(self, entry, result) }
+
   rig = @rigs.get(entry.rig) else fail entry.mistake("there's no rig named {entry.rig}")
   limits =
     @limits.get(entry.limits) else fail entry.mistake("there are no limits named {entry.limits}")
@@ -59,4 +67,31 @@ fn Workbook.exercise(self, entry: Entry) -> Exercise {
 
 fn Entry.mistake(self, reason: Str) -> BadWorkbook {
   BadWorkbook { message: "exercise {@name}: {reason}" }
+}
+
+// These are all of the workbook's exercises, in its order, and each is as it was written.
+pub spec fn is_read_from(source: Str, exercises: [Exercise]) -> Bool {
+  json.decode_strict<Workbook>(source) returns workbook
+    and exercises.size == workbook.exercises.size
+    and every at, entry in workbook.exercises { is_as_written(workbook, entry, exercises[at]) }
+}
+
+// The levers need nothing of the pallets but their total weight and moment.
+spec fn is_as_written(workbook: Workbook, entry: Entry, exercise: Exercise) -> Bool {
+  problem = exercise.problem
+  exercise.name == entry.name
+    and exercise.printed == entry.printed
+    and workbook.rigs.get(entry.rig) == problem.rig
+    and workbook.limits.get(entry.limits) == problem.limits
+    and problem.hole == entry.hole
+    and problem.cargo.weight_lb == entry.pallets.sum(pallet => pallet.weight_lb)
+    and problem.cargo.moment == entry.pallets.sum(pallet => pallet.weight_lb * pallet.center_in)
+}
+
+spec fn is_usable(workbook: Workbook, entry: Entry) -> Bool {
+  rig = workbook.rigs.get(entry.rig) else return false
+  workbook.limits.has(entry.limits)
+    and entry.hole <= rig.trailer.slider.holes
+    and (every pallet in entry.pallets { pallet.center_in <= rig.trailer.length_in })
+    and entry.pallets.sum(pallet => pallet.weight_lb) <= 1_000_000_000
 }

@@ -13,6 +13,21 @@ test "an exercise gets the rig and the limits that it names" {
     == [Exercise { name: "A", problem: Problem { rig: van, cargo, limits: highway, hole: 3 } }]
 }
 
+test "each exercise keeps its own limits, hole, pallets and answers, in the workbook's order" {
+  book = workbook_of([
+    `{"name": "B", "rig": "van", "limits": "none", "hole": 11, "pallets": [],`
+      + `"printed": {"legal": false}}`,
+    `{"name": "A", "rig": "van", "limits": "highway", "hole": 1,`
+      + `"pallets": [{"weight_lb": 900, "center_in": 0}]}`,
+  ])
+  empty = Problem { rig: van, cargo: cargo_of([]), limits: Limits {}, hole: 11 }
+  loaded = Problem { rig: van, cargo: cargo_of([(900, 0)]), limits: highway, hole: 1 }
+  expect read(book) == [
+    Exercise { name: "B", problem: empty, printed: Printed { legal: false } },
+    Exercise { name: "A", problem: loaded },
+  ]
+}
+
 // Returns what's said of the sample after one change.
 fn complaint(before: Str, after: Str) -> Text {
   _ = read(sample().replace(before, after)) catch e { return e.message }
@@ -37,6 +52,9 @@ test "a mistake is refused, with where it is" {
   expect complaint(`gross_lb`, `gros_lb`)
     == "line 6: limits.highway.gros_lb: gros_lb isn't allowed here. Did you mean gross_lb?"
   expect complaint(`"none"`, `"highway"`) == "line 5: limits.highway: appears twice"
+  expect complaint(`"gross_lb"`, `"drive_lb"`) == "line 6: limits.highway.drive_lb: appears twice"
+  expect complaint(`"hole": 3`, `"hole": 3, "printed": {"leagl": true}`)
+    == "line 7: exercises[0].printed.leagl: leagl isn't allowed here. Did you mean legal?"
   expect complaint(`"holes": 11`, `"holes": 21`) == "accepted"
   expect complaint(`"holes": 11`, `"holes": 22`)
     == "line 3: rigs.van.trailer: the last hole is behind the trailer"
