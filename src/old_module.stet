@@ -76,7 +76,7 @@ pub spec fn agree(before: Loads, after: Loads) -> Bool {
 }
 
 // For centered cargo, both calculations are less than a pound from the same exact values.
-proof fn centered_loads_agree(
+pub proof fn centered_loads_agree(
   rig: Rig,
   cargo: Cargo,
   span_in: Length,

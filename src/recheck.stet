@@ -92,3 +92,14 @@ spec fn is_near(printed: Int?, actual: Int, limit: Int?) -> Bool {
 spec fn works(solution: Solution, hole: Int) -> Bool {
   any setting in solution.settings { setting.hole == hole and setting.is_workable() }
 }
+
+// The number of answers that are here.
+pub spec fn Printed.count(self) -> Int {
+  Int(@steer_lb is not none)
+    + Int(@drive_lb is not none)
+    + Int(@trailer_lb is not none)
+    + Int(@gross_lb is not none)
+    + Int(@legal is not none)
+    + Int(@workable_holes is not none)
+    + Int(@recommended_hole is not none)
+}

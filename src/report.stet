@@ -3,9 +3,10 @@
 import printf
 import unicode
 import ./balance { rounding_allowance_lb }
+import ./old_module
 import ./recheck { Printed }
-import ./slider { Setting, Solution }
-import ./truck { Hole, Limits, Loads }
+import ./slider { Problem, Setting, Solution }
+import ./truck { Hole, Length, Limits, Loads }
 import ./workbook { Exercise }
 
 // Returns the answers to one exercise.
@@ -37,6 +38,9 @@ pub fn old_answer(old_loads: Loads) -> Text { "  Old calculation: {load_list(old
 
 // Returns a line for each wrong answer. `old_loads` are those of the old module.
 pub fn corrections(wrong: Printed, solution: Solution, old_loads: Loads) -> List<Text> {
+  claim result.size == wrong.count()
+  claim result.map(line => line.bytes) == correction_lines(wrong, solution, old_loads)
+
   loads = solution.given.loads
   var lines = List<Text>()
   for (label, printed, actual, old_lb) in [
@@ -132,8 +136,24 @@ fn load_list(loads: Loads) -> Text {
 fn hole_list(holes: [Hole]) -> Text {
   if holes.is_empty() { return "none" }
 
+  runs_of(holes)
+    .map(((first, last)) => if first == last { "{first}" } else { "{first} to {last}" })
+    .join(", ")
+}
+
+// Returns the first and last hole of each run.
+fn runs_of(holes: [Hole]) -> List<(Hole, Hole)> {
+  claim every hole: Hole {
+    holes.has(hole) == any run in result { run.0 <= hole <= run.1 }
+  }
+
   var runs = List<(Hole, Hole)>()
-  for hole in holes {
+  for at, hole in holes {
+    invariant every run in runs { run.0 <= run.1 }
+    invariant every other: Hole {
+      holes[..at].has(other) == any run in runs { run.0 <= other <= run.1 }
+    }
+
     if edit runs.last() is some(run) and run.1 + 1 == hole {
       run.1 = hole
     } else {
@@ -142,8 +162,78 @@ fn hole_list(holes: [Hole]) -> Text {
   }
 
   runs
-    .map(((first, last)) => if first == last { "{first}" } else { "{first} to {last}" })
-    .join(", ")
 }
 
 fn indented(text: Str) -> Text { text.lines().map(line => "    {line}\n").join("") }
+
+// Each wrong answer has one line, with what was printed and what's right. There are no others.
+pub spec fn correction_lines(wrong: Printed, solution: Solution, old_loads: Loads) -> [[u8]] {
+  loads = solution.given.loads
+  gross_lb = loads.steer_lb + loads.drive_lb + loads.trailer_lb
+  load_line("steer", wrong.steer_lb, loads.steer_lb, old_loads.steer_lb)
+    + load_line("drive", wrong.drive_lb, loads.drive_lb, old_loads.drive_lb)
+    + load_line("trailer", wrong.trailer_lb, loads.trailer_lb, old_loads.trailer_lb)
+    + load_line("gross", wrong.gross_lb, gross_lb, gross_lb)
+    + legal_line(wrong.legal)
+    + workable_line(wrong.workable_holes, solution)
+    + recommended_line(wrong.recommended_hole, solution)
+}
+
+spec fn load_line(label: [u8], printed: Int?, actual: Int, old_lb: Int) -> [[u8]] {
+  load = printed else return []
+  cause: [u8] = if is_blamed(load, actual, old_lb) {
+    " (it took the cargo to be mid-trailer)"
+  } else {
+    ""
+  }
+
+  [line_of(label, decimal_with_commas(load), decimal_with_commas(actual) + cause)]
+}
+
+spec fn is_blamed(printed: Int, actual: Int, old_lb: Int) -> Bool {
+  old_lb - 1 <= printed <= old_lb + 1 and not (old_lb - 1 <= actual <= old_lb + 1)
+}
+
+// Nobody is told that it was a mistake to take cargo to be mid-trailer when that's where it is.
+pub proof fn centered_cargo_is_never_blamed(
+  problem: Problem,
+  span_in: Length,
+  old_loads: Loads,
+  printed: Int,
+) {
+  require old_module.is_centered(problem.rig, problem.cargo)
+  require old_module.is_mid_trailer(problem.rig, span_in, problem.cargo.weight_lb, old_loads)
+
+  spec loads = balance.axle_loads(problem.rig, problem.cargo, span_in)
+  claim not is_blamed(printed, loads.steer_lb, old_loads.steer_lb)
+    and not is_blamed(printed, loads.drive_lb, old_loads.drive_lb)
+    and not is_blamed(printed, loads.trailer_lb, old_loads.trailer_lb)
+
+  old_module.centered_loads_agree(problem.rig, problem.cargo, span_in, old_loads, loads)
+}
+
+spec fn legal_line(printed: Bool?) -> [[u8]] {
+  legal = printed else return []
+  if legal { [line_of("legal", "yes", "no")] } else { [line_of("legal", "no", "yes")] }
+}
+
+spec fn workable_line(printed: List<Hole>?, solution: Solution) -> [[u8]] {
+  holes = printed else return []
+  [
+    line_of(
+      "workable holes",
+      hole_list(Set.of(holes).keys().sorted()),
+      hole_list(solution.workable_holes()),
+    ),
+  ]
+}
+
+spec fn recommended_line(printed: Int?, solution: Solution) -> [[u8]] {
+  hole = printed else return []
+  right: [u8] = if solution.recommended is some(best) { signed_decimal(best.hole) } else { "none" }
+  [line_of("recommended hole", signed_decimal(hole), right)]
+}
+
+spec fn line_of(label: [u8], printed: [u8], right: [u8]) -> [u8] {
+  "  Correct ".bytes + label + ": printed " + printed + ", should be " + right + "\n"
+}

@@ -1,6 +1,27 @@
+import ./samples { cargo_of, van }
+
 test hole_list {
   []              => "none"
   [4]             => "4"
   [4, 5, 6]       => "4 to 6"
   [1, 2, 4, 6, 7] => "1 to 2, 4, 6 to 7"
+}
+
+// Returns whether a correction blames the old calculation. The real drive load is 24,150 lb.
+fn blames(printed_lb: Int, old_lb: Int) -> Bool {
+  problem = Problem { rig: van, cargo: cargo_of([(40_000, 296)]), limits: Limits {}, hole: 1 }
+  solution = slider.solve(problem)
+  old_loads = Loads { ..solution.given.loads, drive_lb: old_lb }
+  corrections(Printed { drive_lb: printed_lb }, solution, old_loads)[0].contains("mid-trailer")
+}
+
+test blames {
+  22_058, 22_060 => false
+  22_059, 22_060 => true
+  22_061, 22_060 => true
+  22_062, 22_060 => false
+  24_152, 24_151 => false
+  24_152, 24_152 => true
+  24_148, 24_149 => false
+  24_148, 24_148 => true
 }
