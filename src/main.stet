@@ -21,28 +21,102 @@ data Options {
 
 Options is cli.Cli { workbook as "WORKBOOK" }
 
+// One exercise's part of the key.
+data Page { text: Text, to_correct: Size }
+
+fn page_for(exercise: Exercise, options: Options) -> Page {
+  claim result.to_correct == recheck.wrong_count(exercise.problem, exercise.printed)
+
+  // The page begins with this exercise's answers, and ends with its corrections and a blank line.
+  claim any slider.solve(problem) returned solution {
+    problem == exercise.problem
+      and result.text.bytes.starts_with(report.answers(exercise, solution))
+      and any old_module.old_loads(rig, cargo, span_in) returned old_loads {
+        (rig, cargo, span_in) == (problem.rig, problem.cargo, solution.given.span_in)
+          and result.text.bytes.ends_with(
+            report.correction_lines(
+              recheck.wrong_answers(exercise.printed, solution, problem.limits),
+              solution,
+              old_loads,
+            ).join("") + "\n"
+          )
+      }
+  }
+
+  problem = exercise.problem
+  solution = slider.solve(problem)
+  wrong = recheck.wrong_answers(exercise.printed, solution, problem.limits)
+  old_loads = old_module.old_loads(problem.rig, problem.cargo, solution.given.span_in)
+  corrections = report.corrections(wrong, solution, old_loads)
+
+  var text = report.answers(exercise, solution)
+  if options.compare { text += report.old_answer(old_loads) }
+  if options.holes { text += report.hole_table(solution) }
+  ending = corrections.join("") + "\n"
+  prove text.bytes.starts_with(report.answers(exercise, solution))
+  prove ending.bytes == report.correction_lines(wrong, solution, old_loads).join("") + "\n"
+  prove (text.bytes + ending.bytes).starts_with(report.answers(exercise, solution))
+  prove (text.bytes + ending.bytes).ends_with(ending)
+  Page { text: text + ending, to_correct: corrections.size }
+}
+
 // Returns the number of printed answers that need correcting.
 fn print_key(exercises: [Exercise], options: Options) -> Size {
+  claim if succeeds { result == total_wrong(exercises) }
+
+  // It prints each exercise's page, in order, then the count, and nothing else.
+  claim before page_for(exercise, _) { exercises.get(page_for.calls.size) == exercise }
+  claim if succeeds { page_for.calls.size == exercises.size }
+  claim if succeeds {
+    io.printed() == text_of(page_for.calls) + report.summary(exercises.size, result)
+  }
+
   var to_correct: Size = 0
   for exercise in exercises {
-    problem = exercise.problem
-    solution = slider.solve(problem)
-    wrong = recheck.wrong_answers(exercise.printed, solution, problem.limits)
-    old_loads = old_module.old_loads(problem.rig, problem.cargo, solution.given.span_in)
-    corrections = report.corrections(wrong, solution, old_loads)
-    to_correct += corrections.size
+    invariant io.printed() == text_of(page_for.calls)
 
-    var text = report.answers(exercise, solution)
-    if options.compare { text += report.old_answer(old_loads) }
-    if options.holes { text += report.hole_table(solution) }
-    io.write_stdout(text + corrections.join("") + "\n")
+    page = page_for(exercise, options)
+    to_correct += page.to_correct
+    io.write_stdout(page.text)
   }
 
   io.write_stdout(report.summary(exercises.size, to_correct))
   to_correct
 }
 
+spec fn text_of(pages: [CallOf<page_for>]) -> [u8] {
+  pages.flat_map(call => call.result?.text.bytes else [])
+}
+
+spec fn total_wrong(exercises: [Exercise]) -> Int {
+  exercises.sum(exercise => recheck.wrong_count(exercise.problem, exercise.printed))
+}
+
 fn main() -> u8 {
+  // The key is for the workbook that the command line names, and waits until all of that is read.
+  claim before print_key(exercises, _) {
+    any cli.read<Options>(_, _, _, _, _) returned options {
+      any io.read_text(path, _) returned source {
+        path.display() == options.workbook.path().display()
+          and workbook.is_read_from(source, exercises)
+      }
+    }
+  }
+
+  claim print_key.calls.size <= 1
+  claim after workbook.read(_) returned _ { print_key called }
+  claim after io.read_text(_, _) returned _ { workbook.read called }
+  claim never uses Stdout except [print_key, cli.read, cli.report]
+
+  claim every print_key(exercises, _) returned _ {
+    result == if total_wrong(exercises) > 0 { 1 } else { 0 }
+  }
+
+  claim if print_key failed _ { result == 3 }
+  claim if workbook.read failed _ or io.read_text failed _ {
+    result == 2 and print_key never called
+  }
+
   options = cli.read<Options>("axle-key") catch e { return cli.report(e) }
   source = io.read_text(options.workbook.path()) catch e { return io.report(2, "axle-key: {e}") }
   exercises = workbook.read(source) catch e {

@@ -79,6 +79,37 @@ test "each wrong printed answer is corrected" with scenarios {
   })
 }
 
+test "corrections stay with their exercise, and are counted over the whole workbook"
+    with scenarios {
+  // The same answer is wrong in hole 1 and right in hole 6. The last exercise needs no correcting.
+  legal = `, "printed": {"legal": true}`
+  exercises = [
+    exercise("highway", 1, 40_000, 296, legal),
+    exercise("highway", 6, 48_001, 296, `, "printed": {"gross_lb": 80000, "recommended_hole": 6}`),
+    exercise("highway", 6, 40_000, 296, legal),
+  ]
+  with_workbook(exercises.map(entry => entry[..]), () => {
+    run = run_command("book.json")
+    parts = run.stdout.split_text("\n\n").list()
+    expect run.exit_code == 1 and parts.size == 4
+    expect parts[0].ends_with("34,000)\n  Correct legal: printed yes, should be no")
+    expect parts[1].ends_with(
+      "take weight off\n  Correct gross: printed 80,000, should be 80,001\n"
+        + "  Correct recommended hole: printed 6, should be none"
+    )
+    expect parts[2].ends_with("stay in hole 6")
+    expect parts[3].starts_with("3 exercises, 3 printed answers to correct. ")
+  })
+}
+
+test "a workbook with no exercises has nothing to correct" with scenarios {
+  with_workbook([], () => {
+    run = run_command("book.json")
+    expect run.exit_code == 0
+      and run.stdout.starts_with("0 exercises, 0 printed answers to correct.")
+  })
+}
+
 test "the old module's answers stand for centered cargo" with scenarios {
   // The new drive load is 10,854.
   printed = `, "printed": {"steer_lb": 10150, "drive_lb": 10853, "trailer_lb": 11008}`

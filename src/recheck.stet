@@ -2,8 +2,8 @@
 
 import json { Json }
 import ./balance { rounding_allowance_lb }
-import ./slider { Solution }
-import ./truck { Hole, Limits, Load }
+import ./slider { Problem, Solution, loads_in, works_in }
+import ./truck { Hole, Limits, Load, Loads }
 
 // An answer that's left out wasn't printed. The first five are for the exercise's own hole.
 pub data Printed is Json {
@@ -45,12 +45,12 @@ pub fn wrong_answers(printed: Printed, solution: Solution, limits: Limits) -> Pr
     result.workable_holes,
     printed.workable_holes,
     printed.workable_holes is some(holes)
-      and every hole: Hole { holes.has(hole) == works(solution, hole) },
+      and every hole: Hole { holes.has(hole) == solution.has_workable(hole) },
   )
   claim marks(
     result.recommended_hole,
     printed.recommended_hole,
-    printed.recommended_hole is some(hole) and works(solution, hole),
+    printed.recommended_hole is some(hole) and solution.has_workable(hole),
   )
 
   loads = solution.given.loads
@@ -89,10 +89,6 @@ spec fn is_near(printed: Int?, actual: Int, limit: Int?) -> Bool {
   actual - 1 <= load <= actual + 1
 }
 
-spec fn works(solution: Solution, hole: Int) -> Bool {
-  any setting in solution.settings { setting.hole == hole and setting.is_workable() }
-}
-
 // The number of answers that are here.
 pub spec fn Printed.count(self) -> Int {
   Int(@steer_lb is not none)
@@ -102,4 +98,20 @@ pub spec fn Printed.count(self) -> Int {
     + Int(@legal is not none)
     + Int(@workable_holes is not none)
     + Int(@recommended_hole is not none)
+}
+
+// The number of an exercise's printed answers that are wrong, going by the exercise alone.
+pub spec fn wrong_count(problem: Problem, printed: Printed) -> Int {
+  Problem { limits, .. } = problem
+  Loads { steer_lb, drive_lb, trailer_lb } = loads_in(problem, problem.hole)
+  Int(printed.steer_lb is some(load) and not is_near(load, steer_lb, limits.steer_lb))
+    + Int(printed.drive_lb is some(load) and not is_near(load, drive_lb, limits.drive_lb))
+    + Int(printed.trailer_lb is some(load) and not is_near(load, trailer_lb, limits.trailer_lb))
+    + Int(printed.gross_lb is some(gross) and gross != steer_lb + drive_lb + trailer_lb)
+    + Int(printed.legal is some(legal) and legal != works_in(problem, problem.hole))
+    + Int(
+      printed.workable_holes is some(holes)
+        and not every hole: Hole { holes.has(hole) == works_in(problem, hole) }
+    )
+    + Int(printed.recommended_hole is some(hole) and not works_in(problem, hole))
 }

@@ -74,6 +74,10 @@ pub fn corrections(wrong: Printed, solution: Solution, old_loads: Loads) -> List
 }
 
 pub fn summary(exercises: Size, corrections: Size) -> Text {
+  claim result.bytes.starts_with(
+    "{exercises.with_noun("exercise")}, {corrections.with_noun("printed answer")} to correct. "
+  )
+
   "{exercises.with_noun("exercise")}, {corrections.with_noun("printed answer")} to correct. "
     + "The rounding allowance is {rounding_allowance_lb} lb on each axle group.\n"
 }

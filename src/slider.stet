@@ -86,8 +86,26 @@ pub fn solve(problem: Problem) -> Solution {
     }
   }
 
+  claim result.given.loads == loads_in(problem, problem.hole)
+  claim result.given.is_workable() == works_in(problem, problem.hole)
+  claim every hole: Hole { result.has_workable(hole) == works_in(problem, hole) }
+
   var settings = List<Setting>()
-  for at in 0..problem.rig.trailer.slider.holes { settings.push(setting_at(problem, at + 1)) }
+  for at in 0..problem.rig.trailer.slider.holes {
+    invariant settings.size == at
+    invariant every done, setting in settings {
+      setting.hole == done + 1 and is_right(problem, setting)
+    }
+
+    settings.push(setting_at(problem, at + 1))
+  }
+
+  prove every hole: Hole {
+    if hole <= settings.size {
+      settings[hole - 1].hole == hole
+        and settings[hole - 1].is_workable() == works_in(problem, hole)
+    }
+  }
 
   recommended = settings
     .filter(setting => setting.is_workable())
@@ -96,15 +114,39 @@ pub fn solve(problem: Problem) -> Solution {
 }
 
 spec fn is_right(problem: Problem, setting: Setting) -> Bool {
+  opaque
   slider = problem.rig.trailer.slider
   setting.span_in == slider.first_hole_in + (setting.hole - 1) * slider.spacing_in
     and balance.adds_up(problem.rig, problem.cargo, setting.loads)
     and balance.is_balanced(problem.rig, problem.cargo, setting.span_in, setting.loads)
     and balance.is_rounded(problem.rig, problem.cargo, setting.span_in, setting.loads)
+    and setting.loads == loads_in(problem, setting.hole)
+    and setting.is_workable() == works_in(problem, setting.hole)
     and setting.meets_limits() == is_within(problem.limits, setting.loads, setting.span_in)
     and setting.is_workable()
       == (is_within(problem.limits, setting.loads, setting.span_in)
         and stands(problem.rig, setting.loads))
+}
+
+// The loads in a hole, going by the problem alone. The claims on `axle_loads` say what they are.
+pub spec fn loads_in(problem: Problem, hole: Hole) -> Loads {
+  opaque
+
+  require hole <= problem.rig.trailer.slider.holes
+
+  axle_loads(problem.rig, problem.cargo, problem.rig.trailer.span_in(hole))
+}
+
+// Whether a hole is workable, going by the problem alone. One that the slider doesn't have isn't.
+pub spec fn works_in(problem: Problem, hole: Hole) -> Bool {
+  trailer = problem.rig.trailer
+  hole <= trailer.slider.holes
+    and is_within(problem.limits, loads_in(problem, hole), trailer.span_in(hole))
+    and stands(problem.rig, loads_in(problem, hole))
+}
+
+pub spec fn Solution.has_workable(self, hole: Int) -> Bool {
+  any setting in @settings { setting.hole == hole and setting.is_workable() }
 }
 
 spec fn is_within(limits: Limits, loads: Loads, span_in: Int) -> Bool {
