@@ -1,6 +1,8 @@
 #!/usr/bin/env python3
-# Compares the built program, $PROGRAM, with a plain model in exact fractions, on random workbooks.
+# Compares the built program, $PROGRAM, with a plain model in exact fractions, on random workbooks,
+# first without printed answers, then with some, and then with those corrected.
 # Then it runs the largest trailer, and far more exercises and pallets than a school would have.
+import collections
 import json
 import math
 import os
@@ -12,13 +14,16 @@ from fractions import Fraction
 GROUPS = ["steer_lb", "drive_lb", "trailer_lb"]
 
 
-def run(rigs, limits, exercises):
+def run(rigs, limits, exercises, to_correct=0):
     with open("book.json", "w") as file:
         json.dump({"rigs": rigs, "limits": limits, "exercises": exercises}, file)
-    command = [os.environ["PROGRAM"], "--holes", "book.json"]
-    key = subprocess.run(command, stdout=subprocess.PIPE, text=True, check=True).stdout
-    answers = key.replace(",", "").split("\n\n")[:-1]
+    command = [os.environ["PROGRAM"], "--holes", "--compare", "book.json"]
+    key = subprocess.run(command, stdout=subprocess.PIPE, text=True)
+    *answers, summary = key.stdout.replace(",", "").split("\n\n")
+    assert key.returncode == (1 if to_correct else 0), key.returncode
     assert len(answers) == len(exercises)
+    counted = rf"{len(exercises)} exercises? {to_correct} printed answers? to correct"
+    assert re.match(counted, summary), summary
     return answers
 
 
@@ -35,17 +40,28 @@ def exact_loads(rig, pallets, span):
 
 
 def rounded(exact):
-    """The rule in NOTES.md. The tractor's own weight is whole, so it doesn't affect the rounding."""
+    """The rule in NOTES.md. The tractor's own weight is whole, so it can't affect rounding."""
     steer, on_tractor = (math.floor(load + Fraction(1, 2)) for load in (exact[0], sum(exact[:2])))
     return [steer, on_tractor - steer, sum(exact) - on_tractor]
 
 
+def named(loads):
+    return "steer {} drive {} trailer {}".format(*loads)
+
+
+def listed(holes):
+    firsts = sorted(hole for hole in set(holes) if hole - 1 not in holes)
+    lasts = sorted(hole for hole in set(holes) if hole + 1 not in holes)
+    return " ".join(f"{a}" if a == b else f"{a} to {b}" for a, b in zip(firsts, lasts)) or "none"
+
+
 def check(answer, rig, limits, exercise):
+    """Checks all but the corrections, and returns the right answers and the old loads."""
     slider = rig["trailer"]["slider"]
     tractor_lb = rig["tractor"]["steer_lb"] + rig["tractor"]["drive_lb"]
     rows = re.findall(r"^ +(\d+) +(\d+) +(-?\d+) +(-?\d+) +(-?\d+)  (.*)$", answer, re.M)
     assert len(rows) == slider["holes"], answer
-    workable = []
+    workable, in_hole = [], {}
     for at, row in enumerate(rows):
         hole, span, *loads = map(int, row[:5])
         assert (hole, span) == (at + 1, slider["first_hole_in"] + at * slider["spacing_in"]), answer
@@ -59,11 +75,77 @@ def check(answer, rig, limits, exercise):
         works = stands and all(values[name] <= limit for name, limit in limits.items())
         assert works == (row[5] == "workable"), answer
         workable += [hole] if works else []
+        in_hole[hole] = values
 
     nearest = min(workable, key=lambda hole: abs(hole - exercise["hole"]), default=None)
     advised = re.search(r"Recommended: .* hole (\d+)", answer)
     assert nearest == (advised and int(advised[1])), answer
-    return len(workable)
+    if nearest not in (None, exercise["hole"]):
+        assert f"hole {nearest} ({named(in_hole[nearest].values())})\n" in answer, answer
+    assert f"Workable holes: {listed(set(workable))}\n" in answer, answer
+
+    given = in_hole[exercise["hole"]]
+    title, verdict, *ticket = answer.split("\n")[:7]
+    assert title == exercise["name"], answer
+    assert verdict == f"  In hole {exercise['hole']}: {rows[exercise['hole'] - 1][5]}", answer
+    for line, (name, value) in zip(ticket, given.items()):
+        expected = name.replace("_", f" {value} ")
+        if name in limits:
+            expected += f" limit {limits[name]}"
+            expected += f" over by {value - limits[name]}" if value > limits[name] else ""
+        assert line.split() == expected.split(), answer
+
+    # The old module uses floating point, so a value very near a half may round either way.
+    compared = re.search(r"Old calculation: steer (\S+) drive (\S+) trailer (\S+)", answer)
+    old = [int(load) for load in compared.groups()]
+    middle = Fraction(rig["trailer"]["length_in"], 2)
+    centered = [dict(pallet, center_in=middle) for pallet in exercise["pallets"]]
+    for load, exact in zip(old, exact_loads(rig, centered, given["span_in"])):
+        assert abs(load - exact) <= Fraction(1, 2) + abs(exact) / 10**14, answer
+
+    right = {name: given[name] for name in GROUPS + ["gross_lb"]}
+    right.update(legal=exercise["hole"] in workable, workable_holes=workable,
+                 recommended_hole=nearest)
+    return right, dict(zip(GROUPS, old))
+
+
+def corrections(printed, right, old, limits):
+    """Returns the line that each wrong answer should get, by the table in README.md."""
+    lines = {}
+    for name, said in printed.items():
+        should = right[name]
+        if name in GROUPS:
+            limit = limits.get(name, math.inf)
+            is_right = abs(said - should) <= 1 and (said > limit) == (should > limit)
+            if abs(said - old[name]) <= 1 < abs(should - old[name]):
+                should = f"{should} (it took the cargo to be mid-trailer)"
+        elif name == "gross_lb":
+            is_right = said == should
+        elif name == "legal":
+            is_right = said == should
+            said, should = ("yes" if legal else "no" for legal in (said, should))
+        elif name == "workable_holes":
+            is_right = set(said) == set(should)
+            said, should = listed(said), listed(should)
+        else:
+            is_right = said in right["workable_holes"]
+            should = should or "none"
+        if not is_right:
+            label = name.replace("_lb", "").replace("_", " ")
+            lines[name] = f"  Correct {label}: printed {said} should be {should}"
+    return lines
+
+
+def random_printed(right, old):
+    """Returns some printed answers, which are right, just wrong, or near the old module's."""
+    pick = random.randint
+    printed = {name: random.choice([right, old])[name] + pick(-2, 2) for name in GROUPS}
+    holes = list(set(right["workable_holes"]) ^ random.choice([set(), {pick(1, 21)}]))
+    holes += holes[:pick(0, 1)]
+    random.shuffle(holes)
+    printed.update(gross_lb=right["gross_lb"] + pick(-1, 1), legal=pick(0, 1) == 1,
+                   workable_holes=holes, recommended_hole=pick(1, 21))
+    return {name: said for name, said in printed.items() if pick(0, 3)}
 
 
 def random_case(name):
@@ -87,9 +169,39 @@ rigs, limits, exercises = {}, {}, []
 for name in map(str, range(1000)):
     rigs[name], limits[name], exercise = random_case(name)
     exercises.append(exercise)
-counts = [check(answer, rigs[exercise["rig"]], limits[exercise["limits"]], exercise)
-          for answer, exercise in zip(run(rigs, limits, exercises), exercises)]
-assert 100 < counts.count(0) < 900, "the cases should have both outcomes"
+
+# More cases, with a limit right at the load on one group or a pound under it.
+for name in map(str, range(1000, 1300)):
+    rigs[name], limits[name], exercise = random_case(name)
+    slider = rigs[name]["trailer"]["slider"]
+    span = slider["first_hole_in"] + (exercise["hole"] - 1) * slider["spacing_in"]
+    loads = rounded(exact_loads(rigs[name], exercise["pallets"], span))
+    group, load = random.choice(list(zip(GROUPS, loads)))
+    limits[name][group] = max(int(load) - random.randint(0, 1), 0)
+    exercises.append(exercise)
+
+answers = run(rigs, limits, exercises)
+solved = [check(answer, rigs[exercise["rig"]], limits[exercise["limits"]], exercise)
+          for answer, exercise in zip(answers, exercises)]
+counts = [len(right["workable_holes"]) for right, _ in solved]
+assert 100 < counts[:1000].count(0) < 900, "the cases should have both outcomes"
+
+# Printed answers add their corrections to the key, and change nothing else in it.
+with_printed, corrected, expected, seen = [], [], [], collections.Counter()
+for exercise, answer, (right, old) in zip(exercises, answers, solved):
+    printed = random_printed(right, old)
+    lines = corrections(printed, right, old, limits[exercise["limits"]])
+    with_printed.append(dict(exercise, printed=printed))
+    corrected.append(dict(exercise, printed={**printed, **{name: right[name] for name in lines}}))
+    expected.append("\n".join([answer, *lines.values()]))
+    seen.update((name, name in lines) for name in printed)
+assert len(seen) == 14 and min(seen.values()) > 50, "each answer should be both right and wrong"
+to_correct = sum(count for (_, is_wrong), count in seen.items() if is_wrong)
+for answer, wanted in zip(run(rigs, limits, with_printed, to_correct), expected):
+    assert answer == wanted, f"{answer}\nshould be\n{wanted}"
+
+# Once those corrections are made, nothing is left to correct.
+assert run(rigs, limits, corrected) == answers
 
 most = 1_000_000_000
 largest = {
