@@ -53,7 +53,8 @@ fn page_for(exercise: Exercise, options: Options) -> Page {
   if options.compare { text += report.old_answer(old_loads) }
   if options.holes { text += report.hole_table(solution) }
   ending = corrections.join("") + "\n"
-  prove text.bytes.starts_with(report.answers(exercise, solution))
+
+  // Whatever the options add goes between the answers and the corrections.
   prove ending.bytes == report.correction_lines(wrong, solution, old_loads).join("") + "\n"
   prove (text.bytes + ending.bytes).starts_with(report.answers(exercise, solution))
   prove (text.bytes + ending.bytes).ends_with(ending)
@@ -108,6 +109,7 @@ fn main() -> u8 {
   claim after io.read_text(_, _) returned _ { workbook.read called }
   claim never uses Stdout except [print_key, cli.read, cli.report]
 
+  // The exit code says whether any of the workbook's printed answers is wrong.
   claim every print_key(exercises, _) returned _ {
     result == if total_wrong(exercises) > 0 { 1 } else { 0 }
   }

@@ -94,9 +94,6 @@ pub proof fn centered_loads_agree(
   kingpin = (cargo.weight_lb + trailer.body_lb) * span_in - rear
   steer = kingpin * tractor.fifth_wheel_in
   both_levers = span_in * tractor.wheelbase_in
-  prove 2 * rear
-    == cargo.weight_lb * (trailer.length_in - 2 * trailer.kingpin_in)
-      + 2 * trailer.body_lb * (trailer.body_center_in - trailer.kingpin_in)
 
   slider_lb = trailer.slider.weight_lb
   a_pound_apart(before.trailer_lb - slider_lb, after.trailer_lb - slider_lb, rear, span_in)

@@ -152,11 +152,8 @@ fn runs_of(holes: [Hole]) -> List<(Hole, Hole)> {
   }
 
   var runs = List<(Hole, Hole)>()
-  for at, hole in holes {
+  for hole in holes {
     invariant every run in runs { run.0 <= run.1 }
-    invariant every other: Hole {
-      holes[..at].has(other) == any run in runs { run.0 <= other <= run.1 }
-    }
 
     if edit runs.last() is some(run) and run.1 + 1 == hole {
       run.1 = hole

@@ -86,6 +86,7 @@ pub fn solve(problem: Problem) -> Solution {
     }
   }
 
+  // These let callers state their own claims from the problem alone.
   claim result.given.loads == loads_in(problem, problem.hole)
   claim result.given.is_workable() == works_in(problem, problem.hole)
   claim every hole: Hole { result.has_workable(hole) == works_in(problem, hole) }
@@ -100,6 +101,7 @@ pub fn solve(problem: Problem) -> Solution {
     settings.push(setting_at(problem, at + 1))
   }
 
+  // A workable hole is found at its own place in the list.
   prove every hole: Hole {
     if hole <= settings.size {
       settings[hole - 1].hole == hole
