@@ -21,6 +21,8 @@
 - Limits are compared with the rounded loads, and a value right at its limit passes.
 - The load on the kingpin and the load on the steer axle are rounded to the nearest pound, with a half
   going up. The drive and trailer axles take what's left.
+- Cargo is centered when its center of weight is halfway along the trailer, however the pallets are
+  spread.
 - A negative load is shown as it is. It's the weight that it would take to hold that group down.
 - If two workable holes are equally near, the one toward the front is recommended. That can happen,
   since rounding can put the drive load a pound higher in one hole than in those on both sides.

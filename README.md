@@ -28,7 +28,7 @@ That prints three exercises, and this is the second:
 
 `--holes` adds the loads in every hole, and `--compare` adds the old calculation's loads. The exit code
 is 0 if nothing needs correcting, 1 if something does, 2 if the workbook or the command line can't be
-used, and 3 if output was lost.
+used, 3 if output was lost, and 101 if the C module gave a wrong answer.
 
 A hole is *workable* if it meets every supplied limit, and the truck doesn't *tip*: no axle group lifts,
 and the trailer doesn't pull up on the fifth wheel. The recommended hole is the workable one nearest the
@@ -59,19 +59,41 @@ A group of axles is measured at its middle, and the *span* runs from the kingpin
 | | `recommended_hole` | right if it's any workable hole |
 
 ## What's proved, and what isn't
-Proved, for every rig and cargo that's accepted:
+**Proved,** for every workbook:
+- Each exercise is worked from the rig, limits, hole, pallets and printed answers that the workbook
+  gives it. Once the JSON is decoded, a workbook is refused exactly when an exercise names a rig, limits
+  or a hole that isn't there, has a pallet behind the trailer, or has over a billion pounds of cargo.
+  A workbook that's refused gets no key, and the exit code is 2.
 - In every hole, the new axle loads add up to the total weight, in whole pounds.
-- Each is less than a pound from the exact lever balance, and working it out can't overflow.
-- A printed answer is marked for correction exactly when it isn't right by the table above, going by
-  the loads and holes that were worked out.
+- Each is less than a pound from the exact lever balance, and working it out can't overflow. It's
+  rounded by the rule in NOTES.md, which leaves just one answer.
 
-Nothing is proved about the C code, so **its limit check is checked on every call,** and a wrong answer
-would stop the program. Given that, it's proved that:
-- A recommended hole passes every supplied limit and doesn't tip, and no workable hole is nearer.
-- The holes that are listed are exactly the workable ones, and one is recommended whenever there is one.
+**Checked on every call.** Nothing is proved about the C code, so each of its answers is checked. A wrong
+one would stop the program with exit code 101, perhaps partway through the key.
+- Its limit check has to give exactly the amount by which each limit is exceeded.
+- Each old load has to be less than a pound from the exact balance for cargo in mid-trailer.
 
-Only tested:
-- For centered cargo, the old and new loads agree within the allowance. That's tried against the real C
-  code, on generated rigs and at the ends of every range.
-- Reading the workbook, the wording of the key and its corrections, and the exit codes. The built
-  program is also compared with a model in exact fractions, on 1,000 random exercises.
+**Proved, given those checks:**
+- For cargo whose weight is centered in the trailer, the old and new loads are at most 1 lb apart on
+  each axle group, and no correction blames the mid-trailer assumption.
+- The holes that are found workable are exactly those that are, and one is recommended whenever there
+  is one. It passes every supplied limit and doesn't tip. No workable hole is nearer, and the front one
+  wins a tie.
+- A printed answer is marked for correction exactly when it isn't right by the table above.
+- Each exercise's part of the key ends with one line for each marked answer, which gives what was
+  printed and what's right, and blames the mid-trailer assumption by the rule in NOTES.md. For a list of
+  holes, the ranges are proved to hold just the right holes, but writing them out is only tested.
+- Unless output is lost, every exercise's part is printed once, in order. The count that follows is the
+  number of wrong answers, and the exit code is 1 if there are any and 0 if not. If a write fails, it's 3.
+
+**Only tested:**
+- That the C code passes its checks. The real code is tried on generated rigs and limits, and at the
+  ends of every range.
+- Which JSON is accepted, such as that an unknown or repeated field isn't, and the messages about
+  mistakes in a workbook or a command line.
+- The text above an exercise's corrections: its loads, verdict, list of workable holes and advice, and
+  what `--holes` and `--compare` add. The proofs stop at the values that this text is made from.
+
+The built program is also compared with a model in exact fractions, on 1,300 random exercises. That
+covers the figures in that text, every correction, the count and the exit code, and that nothing is left
+to correct once the corrections are made.
