@@ -75,15 +75,25 @@ pub fn axle_loads(rig: Rig, cargo: Cargo, span_in: Length) -> Loads {
 
   // The steer share can't overflow, since the fifth wheel is within a wheelbase of the drive axles.
   prove -most_moment <= moment <= most_moment
-  prove -most_moment * tractor.wheelbase_in
-    <= moment * tractor.fifth_wheel_in
-    <= most_moment * tractor.wheelbase_in
+  proof product_is_bounded(moment, most_moment, tractor.fifth_wheel_in, tractor.wheelbase_in)
   prove span_in * tractor.wheelbase_in >= tractor.wheelbase_in
   Loads {
     steer_lb: tractor.steer_lb + on_steer_lb,
     drive_lb: tractor.drive_lb + on_kingpin_lb - on_steer_lb,
     trailer_lb: trailer.slider.weight_lb + carried_lb - on_kingpin_lb,
   }
+}
+
+// The prover can find this without a lemma, but only by a long search.
+proof fn product_is_bounded(a: Int, most_a: Int, b: Int, most_b: Int) {
+  require -most_a <= a <= most_a, -most_b <= b <= most_b
+  claim -most_a * most_b <= a * b <= most_a * most_b
+
+  // Each pair of these products adds up to one of the bounds.
+  mul_nonnegative(most_a - a, most_b + b)
+  mul_nonnegative(most_a + a, most_b - b)
+  mul_nonnegative(most_a - a, most_b - b)
+  mul_nonnegative(most_a + a, most_b + b)
 }
 
 pub spec fn adds_up(rig: Rig, cargo: Cargo, loads: Loads) -> Bool {
@@ -147,4 +157,13 @@ pub spec fn about_kingpin(rig: Rig, cargo: Cargo) -> Int {
 pub proof fn rounding_has_one_answer(rig: Rig, cargo: Cargo, span_in: Length, loads: Loads) {
   require adds_up(rig, cargo, loads) and is_rounded(rig, cargo, span_in, loads)
   claim loads == axle_loads(rig, cargo, span_in)
+
+  rounded_loads_are_equal(rig, cargo, span_in, loads, axle_loads(rig, cargo, span_in))
+}
+
+// This keeps the search out of the body of `axle_loads`, which makes it much quicker.
+proof fn rounded_loads_are_equal(rig: Rig, cargo: Cargo, span_in: Length, a: Loads, b: Loads) {
+  require adds_up(rig, cargo, a) and is_rounded(rig, cargo, span_in, a)
+  require adds_up(rig, cargo, b) and is_rounded(rig, cargo, span_in, b)
+  claim a == b
 }
