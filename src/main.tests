@@ -79,6 +79,22 @@ test "each wrong printed answer is corrected" with scenarios {
   })
 }
 
+test "a printed answer that no hole works is corrected when one does" with scenarios {
+  no_hole = `, "printed": {"recommended_hole": null}`
+  exercises = [
+    exercise("highway", 1, 40_000, 296, no_hole),
+    exercise("highway", 6, 48_001, 296, no_hole),
+  ]
+  with_workbook(exercises.map(entry => entry[..]), () => {
+    run = run_command("book.json")
+    parts = run.stdout.split_text("\n\n").list()
+    expect run.exit_code == 1 and parts.size == 3
+    expect parts[0].ends_with("\n  Correct recommended hole: printed none, should be 5")
+    expect parts[1].ends_with("take weight off")
+    expect parts[2].starts_with("2 exercises, 1 printed answer to correct. ")
+  })
+}
+
 test "corrections stay with their exercise, and are counted over the whole workbook"
     with scenarios {
   // The same answer is wrong in hole 1 and right in hole 6. The last exercise needs no correcting.
