@@ -28,6 +28,24 @@ test "each exercise keeps its own limits, hole, pallets and answers, in the work
   ]
 }
 
+test "a printed answer is refused or kept as it was written, and never dropped" {
+  name = each(
+    "steer_lb",
+    "drive_lb",
+    "trailer_lb",
+    "gross_lb",
+    "legal",
+    "workable_holes",
+    "recommended_hole",
+  )
+  answer =
+    each("null", "true", "false", "0", "5", "0.5", `""`, `"none"`, "[]", "[5]", "[null]", `{}`)
+  printed = "\{\"{name}\":{answer}}"
+  book = sample().replace(`"hole": 3`, `"hole": 3, "printed": ` + printed)
+  exercises = read(book) catch BadWorkbook(_) { return }
+  expect json.encode(exercises[0].printed) == printed
+}
+
 // Returns what's said of the sample after one change.
 fn complaint(before: Str, after: Str) -> Text {
   _ = read(sample().replace(before, after)) catch e { return e.message }

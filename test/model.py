@@ -128,8 +128,8 @@ def corrections(printed, right, old, limits):
             is_right = set(said) == set(should)
             said, should = listed(said), listed(should)
         else:
-            is_right = said in right["workable_holes"]
-            should = should or "none"
+            is_right = said in (right["workable_holes"] or [None])
+            said, should = said or "none", should or "none"
         if not is_right:
             label = name.replace("_lb", "").replace("_", " ")
             lines[name] = f"  Correct {label}: printed {said} should be {should}"
@@ -144,7 +144,7 @@ def random_printed(right, old):
     holes += holes[:pick(0, 1)]
     random.shuffle(holes)
     printed.update(gross_lb=right["gross_lb"] + pick(-1, 1), legal=pick(0, 1) == 1,
-                   workable_holes=holes, recommended_hole=pick(1, 21))
+                   workable_holes=holes, recommended_hole=pick(1, 21) if pick(0, 4) else None)
     return {name: said for name, said in printed.items() if pick(0, 3)}
 
 
