@@ -51,12 +51,12 @@ A group of axles is measured at its middle, and the *span* runs from the kingpin
 | a set of limits | `steer_lb`, `drive_lb`, `trailer_lb`, `gross_lb`, `span_in` | the most that's allowed. One that's left out isn't checked |
 | an exercise | `name`, `rig`, `limits`, `hole` | its title, the names of its rig and limits, and the hole that the axles are in |
 | | `pallets` | each one's `weight_lb`, and its `center_in` from the nose |
-| | `printed` | the answers to recheck, if there are any. Each of those below may be left out |
+| | `printed` | the answers to recheck, if there are any. Each of those below may be left out, but only the last may be `null` |
 | `printed` | `steer_lb`, `drive_lb`, `trailer_lb` | right if within the allowance, and on the same side of the limit as the real load |
 | | `gross_lb` | right only if exact |
 | | `legal` | whether the exercise's own hole is workable |
-| | `workable_holes` | a list of them all, in any order |
-| | `recommended_hole` | right if it's any workable hole |
+| | `workable_holes` | a list of them all, in any order, or `[]` for none |
+| | `recommended_hole` | right if it's any workable hole. `null` means "none", which is right if no hole works |
 
 ## What's proved, and what isn't
 **Proved,** for every workbook:

@@ -6,15 +6,18 @@ import ./slider { Problem, Solution, loads_in, works_in }
 import ./truck { Hole, Limits, Load, Loads }
 
 // An answer that's left out wasn't printed. The first five are for the exercise's own hole.
-pub data Printed is Json {
+pub data Printed {
   steer_lb: Load? = none,
   drive_lb: Load? = none,
   trailer_lb: Load? = none,
   gross_lb: Load? = none,
   legal: Bool? = none,
   workable_holes: List<Hole>? = none,  // in any order
-  recommended_hole: Hole? = none,      // any workable hole is a right answer
+  recommended_hole: Hole?? = none,     // null, which is some(none), says that no hole works
 }
+
+// Any other null is refused, so that it can't go unchecked as if it were left out.
+Printed is Json { null_is_none = false }
 
 // Returns just the printed answers that need correcting.
 pub fn wrong_answers(printed: Printed, solution: Solution, limits: Limits) -> Printed {
@@ -47,11 +50,10 @@ pub fn wrong_answers(printed: Printed, solution: Solution, limits: Limits) -> Pr
     printed.workable_holes is some(holes)
       and every hole: Hole { holes.has(hole) == solution.has_workable(hole) },
   )
-  claim marks(
-    result.recommended_hole,
-    printed.recommended_hole,
-    printed.recommended_hole is some(hole) and solution.has_workable(hole),
-  )
+  claim marks(result.recommended_hole, printed.recommended_hole, match printed.recommended_hole {
+    some(some(hole)) => solution.has_workable(hole)
+    else => every hole: Hole { not solution.has_workable(hole) }
+  })
 
   loads = solution.given.loads
   workable = Set.of(solution.workable_holes())
@@ -62,7 +64,9 @@ pub fn wrong_answers(printed: Printed, solution: Solution, limits: Limits) -> Pr
     gross_lb: unless(printed.gross_lb, gross => gross == loads.gross_lb()),
     legal: unless(printed.legal, legal => legal == solution.given.is_workable()),
     workable_holes: unless(printed.workable_holes, holes => Set.of(holes) == workable),
-    recommended_hole: unless(printed.recommended_hole, hole => workable.has(hole)),
+    recommended_hole: unless(printed.recommended_hole, advice => {
+      if advice is some(hole) { workable.has(hole) } else { workable.is_empty() }
+    }),
   }
 }
 
@@ -113,5 +117,6 @@ pub spec fn wrong_count(problem: Problem, printed: Printed) -> Int {
       printed.workable_holes is some(holes)
         and not every hole: Hole { holes.has(hole) == works_in(problem, hole) }
     )
-    + Int(printed.recommended_hole is some(hole) and not works_in(problem, hole))
+    + Int(printed.recommended_hole is some(some(hole)) and not works_in(problem, hole))
+    + Int(printed.recommended_hole is some(none) and any hole: Hole { works_in(problem, hole) })
 }

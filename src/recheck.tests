@@ -23,7 +23,7 @@ test "wrong answers are all found" {
     Printed { steer_lb: 11_002, drive_lb: 26_998, trailer_lb: 33_998, gross_lb: 72_001 },
     Printed { legal: false, workable_holes: [], recommended_hole: 4 },
     Printed { workable_holes: [5, 6, 7, 8, 9, 10], recommended_hole: 12 },
-    Printed { workable_holes: [4, 5, 6, 7, 8, 9, 10, 11] },
+    Printed { workable_holes: [4, 5, 6, 7, 8, 9, 10, 11], recommended_hole: some(none) },
   )
   expect recheck(printed) == printed
 }
@@ -35,9 +35,10 @@ test "a load that's a pound off is wrong if that puts it across its limit" {
     == Printed { drive_lb: 26_999 }
 }
 
-test "when no hole works, only an empty list is right" {
+test "when no hole works, only an empty list and no recommendation are right" {
   limits = Limits { gross_lb: 71_999 }
-  expect recheck(Printed { legal: false, workable_holes: [] }, limits) == Printed {}
+  right = Printed { legal: false, workable_holes: [], recommended_hole: some(none) }
+  expect recheck(right, limits) == Printed {}
 
   wrong = Printed { legal: true, workable_holes: [5], recommended_hole: 5 }
   expect recheck(wrong, limits) == wrong

@@ -65,9 +65,9 @@ pub fn corrections(wrong: Printed, solution: Solution, old_loads: Loads) -> List
     lines.push(correction("workable holes", printed, hole_list(solution.workable_holes())))
   }
 
-  if wrong.recommended_hole is some(hole) {
-    right = if solution.recommended is some(best) { "{best.hole}" } else { "none" }
-    lines.push(correction("recommended hole", "{hole}", right))
+  if wrong.recommended_hole is some(printed) {
+    right = hole_or_none(solution.recommended?.hole)
+    lines.push(correction("recommended hole", hole_or_none(printed), right))
   }
 
   lines
@@ -88,6 +88,10 @@ fn correction(label: Str, printed: Str, right: Str) -> Text {
 
 fn yes_or_no(answer: Bool) -> Str {
   if answer { "yes" } else { "no" }
+}
+
+fn hole_or_none(answer: Hole?) -> Text {
+  if answer is some(hole) { "{hole}" } else { "none" }
 }
 
 fn verdict(setting: Setting) -> Str {
@@ -229,10 +233,11 @@ spec fn workable_line(printed: List<Hole>?, solution: Solution) -> [[u8]] {
   ]
 }
 
-spec fn recommended_line(printed: Int?, solution: Solution) -> [[u8]] {
-  hole = printed else return []
+spec fn recommended_line(printed: Hole??, solution: Solution) -> [[u8]] {
+  advice = printed else return []
+  said: [u8] = if advice is some(hole) { signed_decimal(hole) } else { "none" }
   right: [u8] = if solution.recommended is some(best) { signed_decimal(best.hole) } else { "none" }
-  [line_of("recommended hole", signed_decimal(hole), right)]
+  [line_of("recommended hole", said, right)]
 }
 
 spec fn line_of(label: [u8], printed: [u8], right: [u8]) -> [u8] {

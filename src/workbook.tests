@@ -73,6 +73,8 @@ test "a mistake is refused, with where it is" {
   expect complaint(`"gross_lb"`, `"drive_lb"`) == "line 6: limits.highway.drive_lb: appears twice"
   expect complaint(`"hole": 3`, `"hole": 3, "printed": {"leagl": true}`)
     == "line 7: exercises[0].printed.leagl: leagl isn't allowed here. Did you mean legal?"
+  expect complaint(`"hole": 3`, `"hole": 3, "printed": {"workable_holes": null}`)
+    == "line 7: exercises[0].printed.workable_holes: is null"
   expect complaint(`"holes": 11`, `"holes": 21`) == "accepted"
   expect complaint(`"holes": 11`, `"holes": 22`)
     == "line 3: rigs.van.trailer: the last hole is behind the trailer"
