@@ -107,6 +107,8 @@ fn main() -> u8 {
   claim print_key.calls.size <= 1
   claim after workbook.read(_) returned _ { print_key called }
   claim after io.read_text(_, _) returned _ { workbook.read called }
+  claim after cli.read<Options>(_, _, _, _, _) returned _ { io.read_text called }
+  claim cli.read<Options>(_, _, _, _, _) called
   claim never uses Stdout except [print_key, cli.read, cli.report]
 
   // The exit code says whether any of the workbook's printed answers is wrong.
@@ -114,6 +116,7 @@ fn main() -> u8 {
     result == if total_wrong(exercises) > 0 { 1 } else { 0 }
   }
 
+  claim if result <= 1 { print_key returned _ }
   claim if print_key failed _ { result == 3 }
   claim if workbook.read failed _ or io.read_text failed _ {
     result == 2 and print_key never called
