@@ -1,13 +1,25 @@
 # Notes
 
 ## Open questions
+- **Should a load that's over its limit by less than a pound pass?** Here it can, since limits are
+  compared with the rounded loads, and the drive load isn't always the nearest pound. Give the
+  example's van a `fifth_wheel_in` of 10, and one pallet of 43,602 lb at 250 in. In hole 6 the exact
+  drive load is 34,000.73 lb. The key shows 34,000, recommends that hole, and corrects a printed
+  34,001 and "not legal". Comparing the exact loads would fail that hole, but the key could then call
+  34,000 lb over a limit of 34,000.
 - **The spec speaks of a stated rounding allowance, and states none.** It's 1 lb on each axle group
   here, which is the most that rounding alone can put between the old loads and the new.
 - **Does a printed load that's 1 lb off need correcting?** Here it doesn't, even if the three printed
-  loads then miss the total by a pound or so. It does if that pound puts it on the wrong side of its
-  limit.
+  loads then miss the total by up to 3 lb, and so add up to 79,998 for a truck of 80,001. It does if
+  that pound puts it on the wrong side of its own limit. The alternative is to correct three printed
+  loads that don't add up, which would mark some of the old module's answers for centered cargo.
 - **Which workable hole should be recommended?** Here it's the one that takes the least sliding from
-  the exercise's own hole, and not the one with the most weight to spare.
+  the exercise's own hole, and not the one with the most weight to spare. In the example's
+  second exercise, that leaves 2 lb to spare on the drive axles.
+- **Does a limit of `null` mean that there's no limit?** Here it does, as if it were left out, so a
+  blank that's exported as `null` goes unchecked. The alternative is to refuse the workbook.
+- **Should a printed hole 0, or a printed fraction of a pound, be corrected?** Here it's a mistake in
+  the workbook, so no key is printed, though a printed hole 99 is corrected.
 
 ## Rules that must always hold
 1. The axle loads add up to the total weight, in whole pounds.
@@ -33,5 +45,7 @@
   pounds. The spec gives no such limits, but they keep the arithmetic exact.
 - An unknown or repeated field is a mistake, so that a misspelled limit can't go unchecked. After any
   mistake in the workbook, no key is printed.
+- If no hole works and the truck is over its gross limit, the advice is to take weight off, though
+  that alone may not be enough.
 - A correction blames the mid-trailer assumption when the printed load is within the allowance of the
   old load, and the new load isn't.

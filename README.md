@@ -77,20 +77,22 @@ one would stop the program with exit code 101, perhaps partway through the key.
 - For cargo whose weight is centered in the trailer, the old and new loads are at most 1 lb apart on
   each axle group, and no correction blames the mid-trailer assumption.
 - The holes that are found workable are exactly those that are, and one is recommended whenever there
-  is one. It passes every supplied limit and doesn't tip. No workable hole is nearer, and the front one
-  wins a tie.
+  is one. It passes every supplied limit and doesn't tip, going by its loads in whole pounds. No
+  workable hole is nearer, and the front one wins a tie.
 - A printed answer is marked for correction exactly when it isn't right by the table above.
 - Each exercise's part of the key ends with one line for each marked answer, which gives what was
   printed and what's right, and blames the mid-trailer assumption by the rule in NOTES.md. For a list of
   holes, the ranges are proved to hold just the right holes, but writing them out is only tested.
 - Unless output is lost, every exercise's part is printed once, in order. The count that follows is the
   number of wrong answers, and the exit code is 1 if there are any and 0 if not. If a write fails, it's 3.
+  Apart from `--help`, the exit code is never 0 or 1 unless the whole key was printed.
 
 **Only tested:**
 - That the C code passes its checks. The real code is tried on generated rigs and limits, and at the
   ends of every range.
-- Which JSON is accepted, such as that an unknown or repeated field isn't, and the messages about
-  mistakes in a workbook or a command line.
+- How the JSON is decoded, such as that an unknown or repeated field is refused and that no printed
+  answer is dropped. The proofs begin with the decoded values.
+- The messages about mistakes in a workbook or a command line.
 - The text above an exercise's corrections: its loads, verdict, list of workable holes and advice, and
   what `--holes` and `--compare` add. The proofs stop at the values that this text is made from.
 
