@@ -23,6 +23,25 @@ fn with_workbook(exercises: [Str], scene: fn()) {
   })
 }
 
+// Runs the program on exercises for the van in examples/workbook.json.
+fn run_on_example_van(exercises: [Text], fifth_wheel_in: Int = 12) -> CommandResult {
+  book = [
+    `{"rigs": {"van": {"tractor": {"steer_lb": 10400, "drive_lb": 8200, "wheelbase_in": 230,`,
+    `"fifth_wheel_in": ` + "{fifth_wheel_in}" + `},`,
+    `"trailer": {"length_in": 636, "kingpin_in": 36, "body_lb": 10500, "body_center_in": 310,`,
+    `"slider": {"weight_lb": 3500, "first_hole_in": 420, "spacing_in": 6, "holes": 15}}}},`,
+    `"limits": {"highway": {"steer_lb": 12000, "drive_lb": 34000, "trailer_lb": 34000,`,
+    `"gross_lb": 80000}}, "exercises": [` + exercises.join(",") + `]}`,
+  ]
+  var run = CommandResult {}
+  scenarios.run(main, autostart: false, () => {
+    write_file("book.json", book.join("\n"))
+    run = run_command("book.json")
+  })
+
+  run
+}
+
 test "the key gives loads, workable holes and a recommendation" with scenarios {
   key = """
     A
@@ -77,6 +96,30 @@ test "each wrong printed answer is corrected" with scenarios {
     run = run_command("book.json")
     expect run.exit_code == 1 and run.stdout.ends_with(ending)
   })
+}
+
+test "three printed loads can't hide that the truck is over its gross limit" with scenarios {
+  // Each is within the allowance, but they add up to 79,998.
+  printed = `, "printed": {"steer_lb": 11799, "drive_lb": 33623, "trailer_lb": 34576}`
+  key = """
+    A
+      In hole 11: over a limit
+        steer    11,800 lb  limit 12,000
+        drive    33,624 lb  limit 34,000
+        trailer  34,577 lb  limit 34,000  over by 577
+        gross    80,001 lb  limit 80,000  over by 1
+        span        480 in
+      Workable holes: none
+      Recommended: take weight off
+      Correct steer: printed 11,799, should be 11,800 (so that the loads add up)
+      Correct drive: printed 33,623, should be 33,624 (so that the loads add up)
+      Correct trailer: printed 34,576, should be 34,577 (so that the loads add up)
+
+    1 exercise, 3 printed answers to correct. The rounding allowance is 1 lb on each axle group.
+
+    """
+  expect run_on_example_van([exercise("highway", 11, 47_401, 290, printed)])
+    == CommandResult { exit_code: 1, stdout: key }
 }
 
 test "a printed answer that no hole works is corrected when one does" with scenarios {
