@@ -55,6 +55,20 @@ pub fn wrong_answers(printed: Printed, solution: Solution, limits: Limits) -> Pr
     else => every hole: Hole { not solution.has_workable(hole) }
   })
 
+  // Whatever the rules above say, a trainee who adds up the corrected loads gets the truck's
+  // weight, and nobody is told to change a load that's the key's own.
+  claim if (printed.steer_lb, printed.drive_lb, printed.trailer_lb)
+      is (some(steer), some(drive), some(trailer)) {
+    (if result.steer_lb is none { steer } else { actual.steer_lb })
+        + (if result.drive_lb is none { drive } else { actual.drive_lb })
+        + (if result.trailer_lb is none { trailer } else { actual.trailer_lb })
+      == actual.steer_lb + actual.drive_lb + actual.trailer_lb
+  }
+
+  claim if printed.steer_lb == actual.steer_lb { result.steer_lb is none }
+  claim if printed.drive_lb == actual.drive_lb { result.drive_lb is none }
+  claim if printed.trailer_lb == actual.trailer_lb { result.trailer_lb is none }
+
   loads = solution.given.loads
   workable = Set.of(solution.workable_holes())
   Printed {

@@ -200,7 +200,10 @@ to_correct = sum(count for (_, is_wrong), count in seen.items() if is_wrong)
 for answer, wanted in zip(run(rigs, limits, with_printed, to_correct), expected):
     assert answer == wanted, f"{answer}\nshould be\n{wanted}"
 
-# Once those corrections are made, nothing is left to correct.
+# Once those corrections are made, three loads add up, and nothing is left to correct.
+for exercise, (right, _) in zip(corrected, solved):
+    loads = [exercise["printed"].get(name) for name in GROUPS]
+    assert None in loads or sum(loads) == right["gross_lb"], exercise
 assert run(rigs, limits, corrected) == answers
 
 most = 1_000_000_000
