@@ -9,10 +9,6 @@
   34,000 lb over a limit of 34,000.
 - **The spec speaks of a stated rounding allowance, and states none.** It's 1 lb on each axle group
   here, which is the most that rounding alone can put between the old loads and the new.
-- **Does a printed load that's 1 lb off need correcting?** Here it doesn't, even if the three printed
-  loads then miss the total by up to 3 lb, and so add up to 79,998 for a truck of 80,001. It does if
-  that pound puts it on the wrong side of its own limit. The alternative is to correct three printed
-  loads that don't add up, which would mark some of the old module's answers for centered cargo.
 - **Which workable hole should be recommended?** Here it's the one that takes the least sliding from
   the exercise's own hole, and not the one with the most weight to spare. In the example's
   second exercise, that leaves 2 lb to spare on the drive axles.
@@ -28,6 +24,9 @@
 4. Every hole that works is listed, so I'm told that none works only when that's so.
 5. For cargo centered in the trailer, the old and new loads agree within the rounding allowance.
 6. A wrong printed answer is always corrected, and a right one never is.
+7. Once I make the key's corrections, an exercise's three printed axle loads add up to the truck's
+   total weight, and a second run finds nothing to correct.
+8. A printed load that equals the key's is never corrected.
 
 ## Other rules
 - Limits are compared with the rounded loads, and a value right at its limit passes.
@@ -48,4 +47,4 @@
 - If no hole works and the truck is over its gross limit, the advice is to take weight off, though
   that alone may not be enough.
 - A correction blames the mid-trailer assumption when the printed load is within the allowance of the
-  old load, and the new load isn't.
+  old load, and the new load isn't. One that's made only so that the loads add up never does.

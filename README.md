@@ -52,11 +52,18 @@ A group of axles is measured at its middle, and the *span* runs from the kingpin
 | an exercise | `name`, `rig`, `limits`, `hole` | its title, the names of its rig and limits, and the hole that the axles are in |
 | | `pallets` | each one's `weight_lb`, and its `center_in` from the nose |
 | | `printed` | the answers to recheck, if there are any. Each of those below may be left out, but only the last may be `null` |
-| `printed` | `steer_lb`, `drive_lb`, `trailer_lb` | right if within the allowance, and on the same side of the limit as the real load |
+| `printed` | `steer_lb`, `drive_lb`, `trailer_lb` | right if within the allowance, and on the same side of the limit as the real load. If all three are printed, they also have to add up, as below |
 | | `gross_lb` | right only if exact |
 | | `legal` | whether the exercise's own hole is workable |
 | | `workable_holes` | a list of them all, in any order, or `[]` for none |
 | | `recommended_hole` | right if it's any workable hole. `null` means "none", which is right if no hole works |
+
+When all three axle loads are printed, each is first judged by itself. If the three, with those
+corrections made, add up to the truck's real total, the others stand. If not, each of the others that
+differs at all from the key's load is corrected too, whatever gross was printed, and even for centered
+cargo:
+
+    Correct drive: printed 27,756, should be 27,757 (so that the loads add up)
 
 ## What's proved, and what isn't
 **Proved,** for every workbook:
@@ -79,10 +86,13 @@ one would stop the program with exit code 101, perhaps partway through the key.
 - The holes that are found workable are exactly those that are, and one is recommended whenever there
   is one. It passes every supplied limit and doesn't tip, going by its loads in whole pounds. No
   workable hole is nearer, and the front one wins a tie.
-- A printed answer is marked for correction exactly when it isn't right by the table above.
+- A printed answer is marked for correction exactly when it isn't right by the rules above.
+- Once the marked loads are corrected, three printed axle loads add up to the truck's total weight. A
+  printed load that equals the key's is never marked.
 - Each exercise's part of the key ends with one line for each marked answer, which gives what was
-  printed and what's right, and blames the mid-trailer assumption by the rule in NOTES.md. For a list of
-  holes, the ranges are proved to hold just the right holes, but writing them out is only tested.
+  printed and what's right. It says "so that the loads add up" just when the load would stand by itself,
+  and blames the mid-trailer assumption by the rule in NOTES.md. For a list of holes, the ranges are
+  proved to hold just the right holes, but writing them out is only tested.
 - Unless output is lost, every exercise's part is printed once, in order. The count that follows is the
   number of wrong answers, and the exit code is 1 if there are any and 0 if not. If a write fails, it's 3.
   Apart from `--help`, the exit code is never 0 or 1 unless the whole key was printed.

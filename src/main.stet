@@ -37,6 +37,7 @@ fn page_for(exercise: Exercise, options: Options) -> Page {
             report.correction_lines(
               recheck.wrong_answers(exercise.printed, solution, problem.limits),
               solution,
+              problem.limits,
               old_loads,
             ).join("") + "\n"
           )
@@ -47,7 +48,7 @@ fn page_for(exercise: Exercise, options: Options) -> Page {
   solution = slider.solve(problem)
   wrong = recheck.wrong_answers(exercise.printed, solution, problem.limits)
   old_loads = old_module.old_loads(problem.rig, problem.cargo, solution.given.span_in)
-  corrections = report.corrections(wrong, solution, old_loads)
+  corrections = report.corrections(wrong, solution, problem.limits, old_loads)
 
   var text = report.answers(exercise, solution)
   if options.compare { text += report.old_answer(old_loads) }
@@ -55,7 +56,8 @@ fn page_for(exercise: Exercise, options: Options) -> Page {
   ending = corrections.join("") + "\n"
 
   // Whatever the options add goes between the answers and the corrections.
-  prove ending.bytes == report.correction_lines(wrong, solution, old_loads).join("") + "\n"
+  prove ending.bytes
+    == report.correction_lines(wrong, solution, problem.limits, old_loads).join("") + "\n"
   prove (text.bytes + ending.bytes).starts_with(report.answers(exercise, solution))
   prove (text.bytes + ending.bytes).ends_with(ending)
   Page { text: text + ending, to_correct: corrections.size }

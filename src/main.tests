@@ -42,6 +42,14 @@ fn run_on_example_van(exercises: [Text], fifth_wheel_in: Int = 12) -> CommandRes
   run
 }
 
+// Returns a run's corrections, and checks that its count and exit code go by them.
+fn corrections_in(run: CommandResult) -> List<Text> {
+  lines = run.stdout.lines().filter_map(line => copy try line.strip_prefix("  Correct "))
+  expect run.stdout.contains(", {lines.size.with_noun("printed answer")} to correct. ")
+  expect run.exit_code == if lines.is_empty() { 0 } else { 1 }
+  lines
+}
+
 test "the key gives loads, workable holes and a recommendation" with scenarios {
   key = """
     A
@@ -122,6 +130,65 @@ test "three printed loads can't hide that the truck is over its gross limit" wit
     == CommandResult { exit_code: 1, stdout: key }
 }
 
+// An exercise with the pallets of the example's first, whose weight is centered.
+fn coils(hole: Int, printed: Str) -> Text {
+  exercise("highway", hole, 20_000, 218, `, "printed": ` + printed)
+    .replace("}]", `}, {"weight_lb": 20000, "center_in": 418}]`)
+}
+
+// An exercise with the pallets of the example's second. Its loads are 11,896, 35,377 and 25,327 lb.
+fn paper(printed: Str) -> Text {
+  exercise("highway", 11, 15_000, 96, `, "printed": ` + printed).replace(
+    "}]",
+    `}, {"weight_lb": 15000, "center_in": 240}, {"weight_lb": 10000, "center_in": 400}]`,
+  )
+}
+
+test "a load that's corrected for the total doesn't blame the old calculation" with scenarios {
+  centered =
+    coils(10, `{"steer_lb": 11476, "drive_lb": 27756, "trailer_lb": 33367, "gross_lb": 72600}`)
+  printed = `, "printed": {"steer_lb": 10657, "drive_lb": 12863, "trailer_lb": 10079}`
+  nearly_centered = exercise("highway", 11, 1000, 317, printed)
+  expect corrections_in(run_on_example_van([centered, nearly_centered])) == [
+    "drive: printed 27,756, should be 27,757 (so that the loads add up)",
+    "drive: printed 12,863, should be 12,864 (so that the loads add up)",
+  ]
+}
+
+test "loads keep their allowance if they add up, or if one isn't printed" with scenarios {
+  // The key's loads are 11,496, 28,110 and 32,994 lb.
+  run = run_on_example_van([
+    coils(11, `{"steer_lb": 11497, "drive_lb": 28109, "trailer_lb": 32994}`),
+    coils(11, `{"steer_lb": 11497, "drive_lb": 28111, "gross_lb": 72600}`),
+    coils(11, `{"steer_lb": 11497, "drive_lb": 28109, "trailer_lb": 32994, "gross_lb": 72601}`),
+  ])
+  expect corrections_in(run) == ["gross: printed 72,601, should be 72,600"]
+}
+
+test "the loads are added up after the wrong ones are corrected" with scenarios {
+  adds_up_before = paper(`{"steer_lb": 11897, "drive_lb": 35877, "trailer_lb": 24826}`)
+  expect corrections_in(run_on_example_van([adds_up_before])) == [
+    "steer: printed 11,897, should be 11,896 (so that the loads add up)",
+    "drive: printed 35,877, should be 35,377",
+    "trailer: printed 24,826, should be 25,327",
+  ]
+
+  adds_up_after = paper(`{"steer_lb": 11897, "drive_lb": 35376, "trailer_lb": 25237}`)
+  expect corrections_in(run_on_example_van([adds_up_after]))
+    == ["trailer: printed 25,237, should be 25,327"]
+}
+
+test "correcting a load that's across its limit can upset the total" with scenarios {
+  printed =
+    `, "printed": {"steer_lb": 11573, "drive_lb": 34001, "trailer_lb": 30628, "legal": false}`
+  run = run_on_example_van([exercise("highway", 6, 43_602, 250, printed)], fifth_wheel_in: 10)
+  expect corrections_in(run) == [
+    "drive: printed 34,001, should be 34,000",
+    "trailer: printed 30,628, should be 30,629 (so that the loads add up)",
+    "legal: printed no, should be yes",
+  ]
+}
+
 test "a printed answer that no hole works is corrected when one does" with scenarios {
   no_hole = `, "printed": {"recommended_hole": null}`
   exercises = [
@@ -169,14 +236,21 @@ test "a workbook with no exercises has nothing to correct" with scenarios {
   })
 }
 
-test "the old module's answers stand for centered cargo" with scenarios {
+test "the old module's answers stand for centered cargo, unless all three miss the total"
+    with scenarios {
   // The new drive load is 10,854.
-  printed = `, "printed": {"steer_lb": 10150, "drive_lb": 10853, "trailer_lb": 11008}`
-  with_workbook([exercise("highway", 1, 12, 318, printed)], () => {
+  two = `, "printed": {"steer_lb": 10150, "drive_lb": 10853}`
+  with_workbook([exercise("highway", 1, 12, 318, two)], () => {
     run = run_command("book.json")
     expect run.exit_code == 0
       and run.stdout.contains("10,854")
       and not run.stdout.contains("Correct")
+  })
+
+  three = `, "printed": {"steer_lb": 10150, "drive_lb": 10853, "trailer_lb": 11008}`
+  with_workbook([exercise("highway", 1, 12, 318, three)], () => {
+    expect corrections_in(run_command("book.json"))
+      == ["drive: printed 10,853, should be 10,854 (so that the loads add up)"]
   })
 }
 

@@ -22,20 +22,21 @@ Printed is Json { null_is_none = false }
 // Returns just the printed answers that need correcting.
 pub fn wrong_answers(printed: Printed, solution: Solution, limits: Limits) -> Printed {
   spec actual = solution.given.loads
+  spec is_exact = must_be_exact(printed, actual, limits)
   claim marks(
     result.steer_lb,
     printed.steer_lb,
-    is_near(printed.steer_lb, actual.steer_lb, limits.steer_lb),
+    is_right_load(printed.steer_lb, actual.steer_lb, limits.steer_lb, is_exact),
   )
   claim marks(
     result.drive_lb,
     printed.drive_lb,
-    is_near(printed.drive_lb, actual.drive_lb, limits.drive_lb),
+    is_right_load(printed.drive_lb, actual.drive_lb, limits.drive_lb, is_exact),
   )
   claim marks(
     result.trailer_lb,
     printed.trailer_lb,
-    is_near(printed.trailer_lb, actual.trailer_lb, limits.trailer_lb),
+    is_right_load(printed.trailer_lb, actual.trailer_lb, limits.trailer_lb, is_exact),
   )
   claim marks(
     result.gross_lb,
@@ -71,10 +72,13 @@ pub fn wrong_answers(printed: Printed, solution: Solution, limits: Limits) -> Pr
 
   loads = solution.given.loads
   workable = Set.of(solution.workable_holes())
-  Printed {
-    steer_lb: wrong_load(printed.steer_lb, loads.steer_lb, limits.steer_lb),
-    drive_lb: wrong_load(printed.drive_lb, loads.drive_lb, limits.drive_lb),
-    trailer_lb: wrong_load(printed.trailer_lb, loads.trailer_lb, limits.trailer_lb),
+  var wrong = Printed {
+    steer_lb: unless(printed.steer_lb, load => is_close(load, loads.steer_lb, limits.steer_lb)),
+    drive_lb: unless(printed.drive_lb, load => is_close(load, loads.drive_lb, limits.drive_lb)),
+    trailer_lb: unless(
+      printed.trailer_lb,
+      load => is_close(load, loads.trailer_lb, limits.trailer_lb),
+    ),
     gross_lb: unless(printed.gross_lb, gross => gross == loads.gross_lb()),
     legal: unless(printed.legal, legal => legal == solution.given.is_workable()),
     workable_holes: unless(printed.workable_holes, holes => Set.of(holes) == workable),
@@ -82,13 +86,31 @@ pub fn wrong_answers(printed: Printed, solution: Solution, limits: Limits) -> Pr
       if advice is some(hole) { workable.has(hole) } else { workable.is_empty() }
     }),
   }
+
+  // Three loads that would still miss the total get no allowance.
+  if corrected_total(printed, wrong, loads) is some(total) and total != loads.gross_lb() {
+    wrong.steer_lb = unless(printed.steer_lb, load => load == loads.steer_lb)
+    wrong.drive_lb = unless(printed.drive_lb, load => load == loads.drive_lb)
+    wrong.trailer_lb = unless(printed.trailer_lb, load => load == loads.trailer_lb)
+  }
+
+  wrong
 }
 
-// A load that's within the allowance is still wrong if it would mislead about its limit.
-fn wrong_load(printed: Load?, actual: Load, limit: Int?) -> Load? {
-  load = try printed
+// Judges a load by itself. One that's within the allowance is still wrong if it would mislead about
+// its limit.
+pub fn is_close(load: Load, actual: Load, limit: Int?) -> Bool {
   crosses_limit = limit is some(most) and (load > most) != (actual > most)
-  if crosses_limit or (load - actual).abs() > rounding_allowance_lb { load } else { none }
+  not crosses_limit and (load - actual).abs() <= rounding_allowance_lb
+}
+
+// Adds up the printed loads, with the wrong ones corrected. It's none unless all three were
+// printed.
+fn corrected_total(printed: Printed, wrong: Printed, loads: Loads) -> Int? {
+  steer_lb = if wrong.steer_lb is none { try printed.steer_lb } else { loads.steer_lb }
+  drive_lb = if wrong.drive_lb is none { try printed.drive_lb } else { loads.drive_lb }
+  trailer_lb = if wrong.trailer_lb is none { try printed.trailer_lb } else { loads.trailer_lb }
+  steer_lb + drive_lb + trailer_lb
 }
 
 fn unless<T: Copy>(answer: T?, is_right: fn(T) -> Bool) -> T? {
@@ -100,8 +122,27 @@ spec fn marks<T: Exact>(marked: T?, printed: T?, is_right: Bool) -> Bool {
   if is_right { marked is none } else { marked == printed }
 }
 
+spec fn is_right_load(printed: Int?, actual: Int, limit: Int?, is_exact: Bool) -> Bool {
+  if is_exact { printed == actual } else { is_near(printed, actual, limit) }
+}
+
+// All three loads were printed, and the errors in those that are near don't cancel out.
+spec fn must_be_exact(printed: Printed, actual: Loads, limits: Limits) -> Bool {
+  steer = printed.steer_lb else return false
+  drive = printed.drive_lb else return false
+  trailer = printed.trailer_lb else return false
+  allowed_error(steer, actual.steer_lb, limits.steer_lb)
+      + allowed_error(drive, actual.drive_lb, limits.drive_lb)
+      + allowed_error(trailer, actual.trailer_lb, limits.trailer_lb)
+    != 0
+}
+
+spec fn allowed_error(printed: Int, actual: Int, limit: Int?) -> Int {
+  if is_near(printed, actual, limit) { printed - actual } else { 0 }
+}
+
 // The printed load is within a pound, and on the same side of its limit.
-spec fn is_near(printed: Int?, actual: Int, limit: Int?) -> Bool {
+pub spec fn is_near(printed: Int?, actual: Int, limit: Int?) -> Bool {
   load = printed else return false
   if limit is some(most) and min(load, actual) <= most < max(load, actual) { return false }
   actual - 1 <= load <= actual + 1
@@ -121,10 +162,20 @@ pub spec fn Printed.count(self) -> Int {
 // The number of an exercise's printed answers that are wrong, going by the exercise alone.
 pub spec fn wrong_count(problem: Problem, printed: Printed) -> Int {
   Problem { limits, .. } = problem
-  Loads { steer_lb, drive_lb, trailer_lb } = loads_in(problem, problem.hole)
-  Int(printed.steer_lb is some(load) and not is_near(load, steer_lb, limits.steer_lb))
-    + Int(printed.drive_lb is some(load) and not is_near(load, drive_lb, limits.drive_lb))
-    + Int(printed.trailer_lb is some(load) and not is_near(load, trailer_lb, limits.trailer_lb))
+  actual = loads_in(problem, problem.hole)
+  Loads { steer_lb, drive_lb, trailer_lb } = actual
+  is_exact = must_be_exact(printed, actual, limits)
+  Int(
+    printed.steer_lb is some(load) and not is_right_load(load, steer_lb, limits.steer_lb, is_exact)
+  )
+    + Int(
+      printed.drive_lb is some(load)
+        and not is_right_load(load, drive_lb, limits.drive_lb, is_exact)
+    )
+    + Int(
+      printed.trailer_lb is some(load)
+        and not is_right_load(load, trailer_lb, limits.trailer_lb, is_exact)
+    )
     + Int(printed.gross_lb is some(gross) and gross != steer_lb + drive_lb + trailer_lb)
     + Int(printed.legal is some(legal) and legal != works_in(problem, problem.hole))
     + Int(

@@ -11,7 +11,9 @@ test "right answers stand" {
   printed = each(
     Printed {},
     Printed { steer_lb: 11_000, drive_lb: 27_000, trailer_lb: 34_000, gross_lb: 72_000 },
-    Printed { steer_lb: 11_001, drive_lb: 26_999, trailer_lb: 33_999 },
+    Printed { steer_lb: 11_001, drive_lb: 26_999, trailer_lb: 34_000 },
+    Printed { steer_lb: 11_001, drive_lb: 27_000, trailer_lb: 33_999 },
+    Printed { drive_lb: 26_999, trailer_lb: 33_999, gross_lb: 72_000 },
     Printed { legal: true, workable_holes: [5, 6, 7, 8, 9, 10, 11], recommended_hole: 5 },
     Printed { workable_holes: [11, 10, 9, 8, 7, 6, 5, 5], recommended_hole: 11 },
   )
@@ -33,6 +35,13 @@ test "a load that's a pound off is wrong if that puts it across its limit" {
   expect recheck(Printed { trailer_lb: 34_001 }, Limits {}) == Printed {}
   expect recheck(Printed { drive_lb: 26_999 }, Limits { drive_lb: 26_999 })
     == Printed { drive_lb: 26_999 }
+}
+
+test "three loads that miss the real total are made exact, whatever gross was printed" {
+  printed = Printed { steer_lb: 11_001, drive_lb: 26_999, trailer_lb: 33_999 }
+  expect recheck(printed) == printed
+  expect recheck(Printed { ..printed, gross_lb: 72_000 }) == printed
+  expect recheck(Printed { ..printed, gross_lb: 71_999 }) == Printed { ..printed, gross_lb: 71_999 }
 }
 
 test "when no hole works, only an empty list and no recommendation are right" {

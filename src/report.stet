@@ -6,7 +6,7 @@ import ./balance { rounding_allowance_lb }
 import ./old_module
 import ./recheck { Printed }
 import ./slider { Problem, Setting, Solution }
-import ./truck { Hole, Length, Limits, Loads }
+import ./truck { Hole, Length, Limits, Load, Loads }
 import ./workbook { Exercise }
 
 // Returns the answers to one exercise.
@@ -37,23 +37,29 @@ pub fn hole_table(solution: Solution) -> Text {
 pub fn old_answer(old_loads: Loads) -> Text { "  Old calculation: {load_list(old_loads)}\n" }
 
 // Returns a line for each wrong answer. `old_loads` are those of the old module.
-pub fn corrections(wrong: Printed, solution: Solution, old_loads: Loads) -> List<Text> {
+pub fn corrections(
+  wrong: Printed,
+  solution: Solution,
+  limits: Limits,
+  old_loads: Loads,
+) -> List<Text> {
   claim result.size == wrong.count()
-  claim result.map(line => line.bytes) == correction_lines(wrong, solution, old_loads)
+  claim result.map(line => line.bytes) == correction_lines(wrong, solution, limits, old_loads)
 
   loads = solution.given.loads
   var lines = List<Text>()
-  for (label, printed, actual, old_lb) in [
-    ("steer", wrong.steer_lb, loads.steer_lb, old_loads.steer_lb),
-    ("drive", wrong.drive_lb, loads.drive_lb, old_loads.drive_lb),
-    ("trailer", wrong.trailer_lb, loads.trailer_lb, old_loads.trailer_lb),
-    ("gross", wrong.gross_lb, loads.gross_lb(), loads.gross_lb()),
+  for (label, printed, actual, limit, old_lb) in [
+    ("steer", wrong.steer_lb, loads.steer_lb, limits.steer_lb, old_loads.steer_lb),
+    ("drive", wrong.drive_lb, loads.drive_lb, limits.drive_lb, old_loads.drive_lb),
+    ("trailer", wrong.trailer_lb, loads.trailer_lb, limits.trailer_lb, old_loads.trailer_lb),
   ] {
     load = printed else continue
-    is_old_answer = (load - old_lb).abs() <= rounding_allowance_lb
-      and (actual - old_lb).abs() > rounding_allowance_lb
-    cause = if is_old_answer { " (it took the cargo to be mid-trailer)" } else { "" }
-    lines.push(correction(label, load.with_commas(), actual.with_commas() + cause))
+    right = actual.with_commas() + reason(load, actual, limit, old_lb)
+    lines.push(correction(label, load.with_commas(), right))
+  }
+
+  if wrong.gross_lb is some(gross) {
+    lines.push(correction("gross", gross.with_commas(), loads.gross_lb().with_commas()))
   }
 
   if wrong.legal is some(legal) {
@@ -84,6 +90,15 @@ pub fn summary(exercises: Size, corrections: Size) -> Text {
 
 fn correction(label: Str, printed: Str, right: Str) -> Text {
   "  Correct {label}: printed {printed}, should be {right}\n"
+}
+
+// Says why an axle load is corrected. If it would stand by itself, that can only be for the total.
+fn reason(printed: Load, actual: Load, limit: Int?, old_lb: Load) -> Str {
+  if recheck.is_close(printed, actual, limit) { return " (so that the loads add up)" }
+
+  is_old_answer = (printed - old_lb).abs() <= rounding_allowance_lb
+    and (actual - old_lb).abs() > rounding_allowance_lb
+  if is_old_answer { " (it took the cargo to be mid-trailer)" } else { "" }
 }
 
 fn yes_or_no(answer: Bool) -> Str {
@@ -172,21 +187,33 @@ fn runs_of(holes: [Hole]) -> List<(Hole, Hole)> {
 fn indented(text: Str) -> Text { text.lines().map(line => "    {line}\n").join("") }
 
 // Each wrong answer has one line, with what was printed and what's right. There are no others.
-pub spec fn correction_lines(wrong: Printed, solution: Solution, old_loads: Loads) -> [[u8]] {
+pub spec fn correction_lines(
+  wrong: Printed,
+  solution: Solution,
+  limits: Limits,
+  old_loads: Loads,
+) -> [[u8]] {
   loads = solution.given.loads
-  gross_lb = loads.steer_lb + loads.drive_lb + loads.trailer_lb
-  load_line("steer", wrong.steer_lb, loads.steer_lb, old_loads.steer_lb)
-    + load_line("drive", wrong.drive_lb, loads.drive_lb, old_loads.drive_lb)
-    + load_line("trailer", wrong.trailer_lb, loads.trailer_lb, old_loads.trailer_lb)
-    + load_line("gross", wrong.gross_lb, gross_lb, gross_lb)
+  load_line("steer", wrong.steer_lb, loads.steer_lb, limits.steer_lb, old_loads.steer_lb)
+    + load_line("drive", wrong.drive_lb, loads.drive_lb, limits.drive_lb, old_loads.drive_lb)
+    + load_line(
+      "trailer",
+      wrong.trailer_lb,
+      loads.trailer_lb,
+      limits.trailer_lb,
+      old_loads.trailer_lb,
+    )
+    + gross_line(wrong.gross_lb, loads.steer_lb + loads.drive_lb + loads.trailer_lb)
     + legal_line(wrong.legal)
     + workable_line(wrong.workable_holes, solution)
     + recommended_line(wrong.recommended_hole, solution)
 }
 
-spec fn load_line(label: [u8], printed: Int?, actual: Int, old_lb: Int) -> [[u8]] {
+spec fn load_line(label: [u8], printed: Int?, actual: Int, limit: Int?, old_lb: Int) -> [[u8]] {
   load = printed else return []
-  cause: [u8] = if is_blamed(load, actual, old_lb) {
+  cause: [u8] = if recheck.is_near(load, actual, limit) {
+    " (so that the loads add up)"
+  } else if is_blamed(load, actual, old_lb) {
     " (it took the cargo to be mid-trailer)"
   } else {
     ""
@@ -215,6 +242,11 @@ pub proof fn centered_cargo_is_never_blamed(
     and not is_blamed(printed, loads.trailer_lb, old_loads.trailer_lb)
 
   old_module.centered_loads_agree(problem.rig, problem.cargo, span_in, old_loads, loads)
+}
+
+spec fn gross_line(printed: Int?, actual: Int) -> [[u8]] {
+  gross = printed else return []
+  [line_of("gross", decimal_with_commas(gross), decimal_with_commas(actual))]
 }
 
 spec fn legal_line(printed: Bool?) -> [[u8]] {

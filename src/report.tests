@@ -12,7 +12,8 @@ fn blames(printed_lb: Int, old_lb: Int) -> Bool {
   problem = Problem { rig: van, cargo: cargo_of([(40_000, 296)]), limits: Limits {}, hole: 1 }
   solution = slider.solve(problem)
   old_loads = Loads { ..solution.given.loads, drive_lb: old_lb }
-  corrections(Printed { drive_lb: printed_lb }, solution, old_loads)[0].contains("mid-trailer")
+  wrong = Printed { drive_lb: printed_lb }
+  corrections(wrong, solution, problem.limits, old_loads)[0].contains("mid-trailer")
 }
 
 test blames {
@@ -24,4 +25,11 @@ test blames {
   24_152, 24_152 => true
   24_148, 24_149 => false
   24_148, 24_148 => true
+}
+
+test reason {
+  24_151, 24_150, none, 24_150   => " (so that the loads add up)"
+  24_151, 24_150, none, 24_152   => " (so that the loads add up)"
+  24_151, 24_150, 24_150, 24_150 => ""
+  24_151, 24_150, 24_150, 24_152 => " (it took the cargo to be mid-trailer)"
 }

@@ -133,7 +133,15 @@ def corrections(printed, right, old, limits):
         if not is_right:
             label = name.replace("_lb", "").replace("_", " ")
             lines[name] = f"  Correct {label}: printed {said} should be {should}"
-    return lines
+
+    if all(name in printed for name in GROUPS):
+        others = [name for name in GROUPS if name not in lines]
+        if sum((printed if name in others else right)[name] for name in GROUPS) != right["gross_lb"]:
+            for name in others:
+                if printed[name] != right[name]:
+                    lines[name] = (f"  Correct {name.removesuffix('_lb')}: printed {printed[name]} "
+                                   f"should be {right[name]} (so that the loads add up)")
+    return {name: lines[name] for name in right if name in lines}
 
 
 def random_printed(right, old):
@@ -196,6 +204,7 @@ for exercise, answer, (right, old) in zip(exercises, answers, solved):
     expected.append("\n".join([answer, *lines.values()]))
     seen.update((name, name in lines) for name in printed)
 assert len(seen) == 14 and min(seen.values()) > 50, "each answer should be both right and wrong"
+assert "".join(expected).count("add up") > 50, "some loads should be corrected for the total"
 to_correct = sum(count for (_, is_wrong), count in seen.items() if is_wrong)
 for answer, wanted in zip(run(rigs, limits, with_printed, to_correct), expected):
     assert answer == wanted, f"{answer}\nshould be\n{wanted}"
