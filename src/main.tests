@@ -276,6 +276,17 @@ test "a name can't break the key's lines, or control the terminal" with scenario
   })
 }
 
+test "a blank limit is refused, and isn't taken as no limit" with scenarios {
+  book = workbook_of([exercise("highway", 11, 40_000, 236)])
+  scenarios.run(main, autostart: false, () => {
+    write_file("book.json", book.replace(`"drive_lb": 34000`, `"drive_lb": null`))
+    expect run_command("book.json") == CommandResult {
+      exit_code: 2,
+      stderr: "axle-key: book.json: line 5: limits.highway.drive_lb: is null\n",
+    }
+  })
+}
+
 test "a mistake anywhere in the workbook means that no key is printed" with scenarios {
   with_workbook([exercise("highway", 1, 0, 0), exercise("city", 1, 0, 0)], () => {
     expect run_command("book.json") == CommandResult {
