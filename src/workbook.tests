@@ -46,6 +46,22 @@ test "a printed answer is refused or kept as it was written, and never dropped" 
   expect json.encode(exercises[0].printed) == printed
 }
 
+test "a limit is refused or kept as it was written, and never dropped" {
+  name = each("steer_lb", "drive_lb", "trailer_lb", "gross_lb", "span_in")
+  value = each("null", "true", "false", "-1", "0", "5", "0.5", `""`, `"5"`, "[]", "[5]", `{}`)
+  written = each("\{\"{name}\":{value}}", value)
+  book = sample().replace(`"none": {}`, `"none": ` + written)
+  using_it = book.replace(`"limits": "highway"`, `"limits": "none"`)
+
+  exercises = read(using_it) catch BadWorkbook(_) {
+    // It's just as much a mistake in a set that no exercise uses.
+    expect read(book) fails BadWorkbook { .. }
+    return
+  }
+
+  expect json.encode(exercises[0].problem.limits) == written
+}
+
 // Returns what's said of the sample after one change.
 fn complaint(before: Str, after: Str) -> Text {
   _ = read(sample().replace(before, after)) catch e { return e.message }
