@@ -12,8 +12,6 @@
 - **Which workable hole should be recommended?** Here it's the one that takes the least sliding from
   the exercise's own hole, and not the one with the most weight to spare. In the example's
   second exercise, that leaves 2 lb to spare on the drive axles.
-- **Does a limit of `null` mean that there's no limit?** Here it does, as if it were left out, so a
-  blank that's exported as `null` goes unchecked. The alternative is to refuse the workbook.
 - **Should a printed hole 0, or a printed fraction of a pound, be corrected?** Here it's a mistake in
   the workbook, so no key is printed, though a printed hole 99 is corrected.
 
@@ -27,6 +25,7 @@
 7. Once I make the key's corrections, an exercise's three printed axle loads add up to the truck's
    total weight, and a second run finds nothing to correct.
 8. A printed load that equals the key's is never corrected.
+9. Every limit that's written in the workbook is either checked or refused.
 
 ## Other rules
 - Limits are compared with the rounded loads, and a value right at its limit passes.

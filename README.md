@@ -48,7 +48,7 @@ A group of axles is measured at its middle, and the *span* runs from the kingpin
 | | `body_lb`, `body_center_in` | its empty weight without the slider, and where that's centered, from the nose |
 | a trailer's `slider` | `weight_lb` | the weight of the sliding axles |
 | | `first_hole_in`, `spacing_in`, `holes` | the span in hole 1 (the front one), the distance between holes, and their number |
-| a set of limits | `steer_lb`, `drive_lb`, `trailer_lb`, `gross_lb`, `span_in` | the most that's allowed. One that's left out isn't checked |
+| a set of limits | `steer_lb`, `drive_lb`, `trailer_lb`, `gross_lb`, `span_in` | the most that's allowed. One that's left out isn't checked. A `null` is refused, even in a set that no exercise uses |
 | an exercise | `name`, `rig`, `limits`, `hole` | its title, the names of its rig and limits, and the hole that the axles are in |
 | | `pallets` | each one's `weight_lb`, and its `center_in` from the nose |
 | | `printed` | the answers to recheck, if there are any. Each of those below may be left out, but only the last may be `null` |
@@ -101,7 +101,7 @@ one would stop the program with exit code 101, perhaps partway through the key.
 - That the C code passes its checks. The real code is tried on generated rigs and limits, and at the
   ends of every range.
 - How the JSON is decoded, such as that an unknown or repeated field is refused and that no printed
-  answer is dropped. The proofs begin with the decoded values.
+  answer or limit is dropped. The proofs begin with the decoded values.
 - The messages about mistakes in a workbook or a command line.
 - The text above an exercise's corrections: its loads, verdict, list of workable holes and advice, and
   what `--holes` and `--compare` add. The proofs stop at the values that this text is made from.

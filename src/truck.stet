@@ -58,7 +58,9 @@ pub data Limits {
 }
 
 Rig is Json
-Limits is Json
+
+// A null is refused, since it may be a blank where a limit was meant.
+Limits is Json { null_is_none = false }
 
 // Returns the distance from the kingpin to the middle of the axles, when they're locked in a hole.
 pub fn Trailer.span_in(self, hole: Hole) -> Length {
