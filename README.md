@@ -89,6 +89,7 @@ one would stop the program with exit code 101, perhaps partway through the key.
 - A printed answer is marked for correction exactly when it isn't right by the rules above.
 - Once the marked loads are corrected, three printed axle loads add up to the truck's total weight. A
   printed load that equals the key's is never marked.
+- With the key's values in place of all the marked answers, a second run marks nothing.
 - Each exercise's part of the key ends with one line for each marked answer, which gives what was
   printed and what's right. It says "so that the loads add up" just when the load would stand by itself,
   and blames the mid-trailer assumption by the rule in NOTES.md. For a list of holes, the ranges are

@@ -55,6 +55,9 @@ fn page_for(exercise: Exercise, options: Options) -> Page {
   if options.holes { text += report.hole_table(solution) }
   ending = corrections.join("") + "\n"
 
+  // No other claim needs this step. It shows that every solution meets the lemma's conditions.
+  proof recheck.corrections_settle(exercise.printed, solution, problem.limits)
+
   // Whatever the options add goes between the answers and the corrections.
   prove ending.bytes
     == report.correction_lines(wrong, solution, problem.limits, old_loads).join("") + "\n"

@@ -185,3 +185,41 @@ pub spec fn wrong_count(problem: Problem, printed: Printed) -> Int {
     + Int(printed.recommended_hole is some(some(hole)) and not works_in(problem, hole))
     + Int(printed.recommended_hole is some(none) and any hole: Hole { works_in(problem, hole) })
 }
+
+// Once the corrections are made, a second run finds nothing to correct.
+pub proof fn corrections_settle(printed: Printed, solution: Solution, limits: Limits) {
+  require Load.of(solution.given.loads.gross_lb()) is not none
+  require match solution.recommended {
+    some(best) => solution.has_workable(best.hole)
+    none => every hole: Hole { not solution.has_workable(hole) }
+  }
+
+  spec second = corrected(printed, wrong_answers(printed, solution, limits), solution)
+  claim wrong_answers(second, solution, limits).count() == 0
+}
+
+// The printed answers, with the key's own in place of those that are wrong.
+spec fn corrected(printed: Printed, wrong: Printed, solution: Solution) -> Printed {
+  Loads { steer_lb, drive_lb, trailer_lb } = solution.given.loads
+  Printed {
+    steer_lb: replaced(printed.steer_lb, wrong.steer_lb, steer_lb),
+    drive_lb: replaced(printed.drive_lb, wrong.drive_lb, drive_lb),
+    trailer_lb: replaced(printed.trailer_lb, wrong.trailer_lb, trailer_lb),
+    gross_lb: replaced(printed.gross_lb, wrong.gross_lb, Load.of(steer_lb + drive_lb + trailer_lb)),
+    legal: replaced(printed.legal, wrong.legal, solution.given.is_workable()),
+    workable_holes: replaced(
+      printed.workable_holes,
+      wrong.workable_holes,
+      solution.workable_holes(),
+    ),
+    recommended_hole: replaced(
+      printed.recommended_hole,
+      wrong.recommended_hole,
+      some(solution.recommended?.hole),
+    ),
+  }
+}
+
+spec fn replaced<T>(printed: T?, marked: T?, right: T?) -> T? {
+  if marked is none { printed } else { right }
+}
