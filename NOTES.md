@@ -1,19 +1,7 @@
 # Notes
 
 ## Open questions
-- **Should a load that's over its limit by less than a pound pass?** Here it can, since limits are
-  compared with the rounded loads, and the drive load isn't always the nearest pound. Give the
-  example's van a `fifth_wheel_in` of 10, and one pallet of 43,602 lb at 250 in. In hole 6 the exact
-  drive load is 34,000.73 lb. The key shows 34,000, recommends that hole, and corrects a printed
-  34,001 and "not legal". Comparing the exact loads would fail that hole, but the key could then call
-  34,000 lb over a limit of 34,000.
-- **The spec speaks of a stated rounding allowance, and states none.** It's 1 lb on each axle group
-  here, which is the most that rounding alone can put between the old loads and the new.
-- **Which workable hole should be recommended?** Here it's the one that takes the least sliding from
-  the exercise's own hole, and not the one with the most weight to spare. In the example's
-  second exercise, that leaves 2 lb to spare on the drive axles.
-- **Should a printed hole 0, or a printed fraction of a pound, be corrected?** Here it's a mistake in
-  the workbook, so no key is printed, though a printed hole 99 is corrected.
+None.
 
 ## Rules that must always hold
 1. The axle loads add up to the total weight, in whole pounds.
@@ -28,7 +16,7 @@
 9. Every limit that's written in the workbook is either checked or refused.
 
 ## Other rules
-- Limits are compared with the rounded loads, and a value right at its limit passes.
+- A value right at its limit passes.
 - The load on the kingpin and the load on the steer axle are rounded to the nearest pound, with a half
   going up. The drive and trailer axles take what's left.
 - Cargo is centered when its center of weight is halfway along the trailer, however the pallets are
@@ -43,6 +31,8 @@
   pounds. The spec gives no such limits, but they keep the arithmetic exact.
 - An unknown or repeated field is a mistake, so that a misspelled limit can't go unchecked. After any
   mistake in the workbook, no key is printed.
+- A printed hole 0, or a printed fraction of a pound, is a mistake in the workbook. A printed hole that
+  the slider doesn't have, such as 99, is corrected.
 - If no hole works and the truck is over its gross limit, the advice is to take weight off, though
   that alone may not be enough.
 - A correction blames the mid-trailer assumption when the printed load is within the allowance of the

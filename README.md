@@ -31,8 +31,9 @@ is 0 if nothing needs correcting, 1 if something does, 2 if the workbook or the 
 used, 3 if output was lost, and 101 if the C module gave a wrong answer.
 
 A hole is *workable* if it meets every supplied limit, and the truck doesn't *tip*: no axle group lifts,
-and the trailer doesn't pull up on the fifth wheel. The recommended hole is the workable one nearest the
-exercise's own. The *rounding allowance* is 1 lb on each axle group.
+and the trailer doesn't pull up on the fifth wheel. Limits are compared with the whole-pound loads that
+the key shows, so an exact load that's over by less than a pound can pass. The recommended hole is the
+workable one nearest the exercise's own. The *rounding allowance* is 1 lb on each axle group.
 
 ## The workbook
 It's a JSON file of named `rigs`, named sets of `limits`, and `exercises`. Start from

@@ -91,6 +91,10 @@ test "a mistake is refused, with where it is" {
     == "line 7: exercises[0].printed.leagl: leagl isn't allowed here. Did you mean legal?"
   expect complaint(`"hole": 3`, `"hole": 3, "printed": {"workable_holes": null}`)
     == "line 7: exercises[0].printed.workable_holes: is null"
+  expect complaint(`"hole": 3`, `"hole": 3, "printed": {"recommended_hole": 0}`)
+    == "line 7: exercises[0].printed.recommended_hole: must be 1 to 10000"
+  expect complaint(`"hole": 3`, `"hole": 3, "printed": {"drive_lb": 9000.5}`)
+    == "line 7: exercises[0].printed.drive_lb: must be a whole number"
   expect complaint(`"holes": 11`, `"holes": 21`) == "accepted"
   expect complaint(`"holes": 11`, `"holes": 22`)
     == "line 3: rigs.van.trailer: the last hole is behind the trailer"
