@@ -89,11 +89,11 @@ proof fn product_is_bounded(a: Int, most_a: Int, b: Int, most_b: Int) {
   require -most_a <= a <= most_a, -most_b <= b <= most_b
   claim -most_a * most_b <= a * b <= most_a * most_b
 
-  // Each pair of these products adds up to one of the bounds.
-  mul_nonnegative(most_a - a, most_b + b)
-  mul_nonnegative(most_a + a, most_b - b)
-  mul_nonnegative(most_a - a, most_b - b)
-  mul_nonnegative(most_a + a, most_b + b)
+  // Each pair of these products adds up to twice the distance from `a * b` to one of its bounds.
+  mul_nonnegative(most_a - a, most_b + b)  // the upper bound
+  mul_nonnegative(most_a + a, most_b - b)  // the upper bound
+  mul_nonnegative(most_a - a, most_b - b)  // the lower bound
+  mul_nonnegative(most_a + a, most_b + b)  // the lower bound
 }
 
 pub spec fn adds_up(rig: Rig, cargo: Cargo, loads: Loads) -> Bool {
