@@ -1,7 +1,10 @@
 # Notes
 
 ## Open questions
-None.
+1. Is a printed swap of a pallet with itself, such as `[2, 2]`, a mistake in the workbook? It has the
+   form of a swap, so for now it's corrected like any other change that doesn't help.
+2. May an exercise with no pallets have a printed `reload`? It has no lengths, so for now that's a
+   mistake in the workbook, even if it's `null`.
 
 ## Rules that must always hold
 1. The axle loads add up to the total weight, in whole pounds.
@@ -14,6 +17,10 @@ None.
    total weight, and a second run finds nothing to correct.
 8. A printed load that equals the key's is never corrected.
 9. Every limit that's written in the workbook is either checked or refused.
+10. If I make the key's reload, the pallets fit, and its hole is workable with just the loads shown.
+11. I'm never told to take a pallet off when a move or swap would do, or that one change isn't enough
+    when it is.
+12. A wrong printed reload is always corrected, and a right one never is.
 
 ## Other rules
 - A value right at its limit passes.
@@ -24,7 +31,13 @@ None.
 - A negative load is shown as it is. It's the weight that it would take to hold that group down.
 - If two workable holes are equally near, the one toward the front is recommended. That can happen,
   since rounding can put the drive load a pound higher in one hole than in those on both sides.
-- A pallet's center has to be on the trailer. Pallets have no size, so they may overlap.
+- A pallet with no length has no size, so it may overlap others, but its center has to be on the
+  trailer. One that has a length and is wholly behind the trailer is said to overhang.
+- If several pallets don't fit, the message names just the first that overhangs, or else the first
+  that overlaps an earlier one, and that one. If only some have lengths, it names the first with a
+  length and the first without.
+- A reload only has to fit once it's made. Nothing checks that a pallet can get to its new place.
+- The pallet that's taken off may be the only one.
 - The last hole and the body's center have to be on the trailer, and the fifth wheel within a
   wheelbase of the drive axles.
 - A length is at most 10,000 inches, and a weight or an exercise's whole cargo at most a billion
