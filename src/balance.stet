@@ -10,10 +10,16 @@ pub const rounding_allowance_lb = 1
 // The heaviest body and cargo, on the longest lever that the types allow.
 const most_moment = 2_000_000_000 * 20_000
 
-pub data Pallet is Json {
+pub data Pallet {
   weight_lb: Pounds,
-  center_in: Inches,  // from the trailer's nose
+  center_in: Inches,          // from the trailer's nose
+  length_in: Length? = none,  // half of it is on each side of the center
 }
+
+Pallet is Json { null_is_none = false }
+
+// A pallet with no length takes up no room.
+pub fn Pallet.size_in(self) -> Inches { @length_in else 0 }
 
 // A trailer's pallets, added up once for all of the holes that are tried.
 pub type Cargo {

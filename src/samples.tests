@@ -1,7 +1,7 @@
 // A rig and limits that the tests share. The rig's numbers are easy to work by hand.
 
 import ./balance { Cargo, Pallet }
-import ./truck { Inches, Limits, Pounds, Rig, Slider, Tractor, Trailer }
+import ./truck { Inches, Length, Limits, Pounds, Rig, Slider, Tractor, Trailer }
 
 // A 53-foot van that weighs 32,000 lb empty. Its span runs from 400 to 500 inches.
 pub const van = Rig {
@@ -26,6 +26,11 @@ pub const highway = Limits {
 pub fn cargo_of(pallets: [(Pounds, Inches)]) -> Cargo {
   Cargo.of(pallets.map(((weight_lb, center_in)) => Pallet { weight_lb, center_in }))
     else panic("a test's cargo isn't too heavy")
+}
+
+// Takes each pallet's weight, center and length.
+pub fn pallets_of(pallets: [(Pounds, Inches, Length)]) -> List<Pallet> {
+  pallets.map(((weight_lb, center_in, length_in)) => Pallet { weight_lb, center_in, length_in })
 }
 
 // A workbook in which "van" and "highway" are those above. Its exercises begin on line 7.

@@ -3,11 +3,18 @@
 import json { Json }
 import scan
 import ./balance { Cargo, Pallet }
+import ./layout
 import ./recheck { Printed }
 import ./slider { Problem }
-import ./truck { Hole, Limits, Rig }
+import ./truck { Hole, Length, Limits, Rig }
 
-pub data Exercise { name: Text, problem: Problem, printed: Printed = Printed {} }
+pub data Exercise {
+  name: Text,
+  problem: Problem,
+  // kept only if they have lengths, since only then can they be reloaded
+  pallets: List<Pallet> = [],
+  printed: Printed = Printed {},
+}
 
 pub data BadWorkbook { message: Text }
 
@@ -56,13 +63,28 @@ fn Workbook.exercise(self, entry: Entry) -> Exercise {
     fail entry.mistake("there's no hole {entry.hole}, since the last is {holes}")
   }
 
+  pallets = entry.pallets_with_lengths(rig.trailer.length_in)
   if entry.pallets.find_where(pallet => pallet.center_in > rig.trailer.length_in) is some(at) {
     fail entry.mistake("pallet {at + 1} is behind the trailer")
   }
 
   cargo = Cargo.of(entry.pallets) else fail entry.mistake("the cargo is over a billion pounds")
   problem = Problem { rig, cargo, limits, hole: entry.hole }
-  Exercise { name: entry.name, problem, printed: entry.printed }
+  Exercise { name: entry.name, problem, pallets, printed: entry.printed }
+}
+
+// Returns all of the pallets if they have lengths and fit, or an empty list if none has a length.
+fn Entry.pallets_with_lengths(self, trailer_in: Length) -> List<Pallet> {
+  with_length = @pallets.find_where(pallet => pallet.length_in is not none) else return []
+  if @pallets.find_where(pallet => pallet.length_in is none) is some(without) {
+    fail @mistake("pallet {with_length + 1} has a length, but pallet {without + 1} doesn't")
+  }
+
+  match layout.misfit(@pallets, trailer_in) {
+    some(:overhangs(pallet)) => fail @mistake("pallet {pallet} overhangs an end of the trailer")
+    some(:overlap(first, second)) => fail @mistake("pallets {first} and {second} overlap")
+    none => @pallets
+  }
 }
 
 fn Entry.mistake(self, reason: Str) -> BadWorkbook {

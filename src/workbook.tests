@@ -1,4 +1,4 @@
-import ./samples { cargo_of, highway, van, workbook_of }
+import ./samples { cargo_of, highway, pallets_of, van, workbook_of }
 
 fn sample() -> Text {
   workbook_of([
@@ -106,4 +106,32 @@ test "a mistake is refused, with where it is" {
     == "line 2: rigs.van.tractor: the fifth wheel is more than a wheelbase from the drive axles"
   expect complaint(`"kingpin_in": 36,`, "") == "line 3: rigs.van.trailer.kingpin_in: is needed"
   expect complaint(`]}]}`, `]}`) == "line 7: must be JSON, but ends too soon"
+}
+
+// The sample with lengths. Its pallets touch each other, and the first touches the nose.
+fn with_lengths() -> Text {
+  sample().replace(`24}`, `24, "length_in": 48}`).replace(`636}`, `72, "length_in": 48}`)
+}
+
+test "pallets are kept if they have lengths" {
+  expect read(with_lengths())[0].pallets == pallets_of([(900, 24, 48), (700, 72, 48)])
+}
+
+test "a mistake in the lengths is refused, with its exercise and pallets" {
+  (before, after, message) = each(
+    (`72, "length_in": 48`, `72, "length_in": 49`, "exercise A: pallets 1 and 2 overlap"),
+    (`24,`, `23,`, "exercise A: pallet 1 overhangs an end of the trailer"),
+    (
+      `72, "length_in": 48`,
+      `612, "length_in": 49`,
+      "exercise A: pallet 2 overhangs an end of the trailer",
+    ),
+    (`72,`, `700,`, "exercise A: pallet 2 overhangs an end of the trailer"),
+    (`72, "length_in": 48`, `72`, "exercise A: pallet 1 has a length, but pallet 2 doesn't"),
+    (`24, "length_in": 48`, `24`, "exercise A: pallet 2 has a length, but pallet 1 doesn't"),
+    (`48}`, `null}`, "line 7: exercises[0].pallets[0].length_in: is null"),
+    (`48}`, `0}`, "line 7: exercises[0].pallets[0].length_in: must be 1 to 10000"),
+    (`48}`, `10001}`, "line 7: exercises[0].pallets[0].length_in: must be 1 to 10000"),
+  )
+  expect read(with_lengths().replace(before, after)) fails BadWorkbook { message }
 }
