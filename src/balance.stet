@@ -21,6 +21,8 @@ Pallet is Json { null_is_none = false }
 // A pallet with no length takes up no room.
 pub fn Pallet.size_in(self) -> Inches { @length_in else 0 }
 
+pub fn Pallet.placed_at(self, center_in: Inches) -> Pallet { Pallet { ..self, center_in } }
+
 // A trailer's pallets, added up once for all of the holes that are tried.
 pub type Cargo {
   pub readonly weight_lb: Pounds,
@@ -44,6 +46,19 @@ pub fn Cargo.of(pallets: [Pallet]) -> Cargo? {
   }
 
   cargo
+}
+
+// The pallet has to be part of this cargo.
+pub fn Cargo.without(self, pallet: Pallet) -> Cargo {
+  Cargo {
+    weight_lb: @weight_lb - pallet.weight_lb,
+    moment: @moment - pallet.weight_lb * pallet.center_in,
+  }
+}
+
+// The pallet has to be part of this cargo.
+pub fn Cargo.with_moved(self, pallet: Pallet, to_in: Inches) -> Cargo {
+  Cargo { ..self, moment: @moment + pallet.weight_lb * (to_in - pallet.center_in) }
 }
 
 // Divides to the nearest whole number. A half goes up, whatever the sign.

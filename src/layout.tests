@@ -21,3 +21,15 @@ test misfit_of {
   [(50, 1), (50, 1)]            => :overlap(1, 2)
   [(60, 2), (10, 10), (50, 60)] => :overlap(1, 3)
 }
+
+test "a place is free just if the pallets would fit with the moved one there" {
+  pallets = pallets_of([(0, 70, each(1, 8, 9)), (0, 6, each(11, 12)), (0, 40, 21)])
+  moved = each(0..3)
+  is_free = free_places(pallets, moved, 100)
+  expect is_free.size == 101
+  for to_in in 0..=100 {
+    var after = copy pallets
+    after[moved].center_in = to_in
+    expect is_free[to_in] == (misfit(after, 100) is none)
+  }
+}

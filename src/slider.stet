@@ -42,15 +42,43 @@ fn setting_at(problem: Problem, hole: Hole) -> Setting {
 
   span_in = problem.rig.trailer.span_in(hole)
   loads = axle_loads(problem.rig, problem.cargo, span_in)
-  tractor = problem.rig.tractor
-  on_kingpin_lb = loads.steer_lb + loads.drive_lb - tractor.steer_lb - tractor.drive_lb
   Setting {
     hole,
     span_in,
     loads,
     excess: OldModule.check_limits(loads, span_in, problem.limits),
-    tips: on_kingpin_lb < 0 or loads.steer_lb < 0 or loads.drive_lb < 0 or loads.trailer_lb < 0,
+    tips: tips(problem.rig, loads),
   }
+}
+
+fn tips(rig: Rig, loads: Loads) -> Bool {
+  on_kingpin_lb = loads.steer_lb + loads.drive_lb - rig.tractor.steer_lb - rig.tractor.drive_lb
+  on_kingpin_lb < 0 or loads.steer_lb < 0 or loads.drive_lb < 0 or loads.trailer_lb < 0
+}
+
+// This is for searching, which tries too many loads to call the old module on each. A hole that the
+// slider doesn't have isn't workable.
+pub fn Problem.is_workable_in(self, hole: Hole) -> Bool {
+  if hole > @rig.trailer.slider.holes { return false }
+
+  span_in = @rig.trailer.span_in(hole)
+  loads = axle_loads(@rig, @cargo, span_in)
+  not (is_over(loads.steer_lb, @limits.steer_lb)
+    or is_over(loads.drive_lb, @limits.drive_lb)
+    or is_over(loads.trailer_lb, @limits.trailer_lb)
+    or is_over(loads.gross_lb(), @limits.gross_lb)
+    or is_over(span_in, @limits.span_in)
+    or tips(@rig, loads))
+}
+
+fn is_over(value: Int, limit: Int?) -> Bool { limit is some(most) and value > most }
+
+pub fn Problem.has_workable_hole(self) -> Bool {
+  for hole in 1..=@rig.trailer.slider.holes {
+    if @is_workable_in(hole) { return true }
+  }
+
+  false
 }
 
 // Recommends the workable hole that takes the least sliding.
