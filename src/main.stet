@@ -8,6 +8,7 @@ import io
 import printf
 import ./old_module
 import ./recheck
+import ./reload
 import ./report
 import ./slider
 import ./workbook { Exercise }
@@ -46,11 +47,12 @@ fn page_for(exercise: Exercise, options: Options) -> Page {
 
   problem = exercise.problem
   solution = slider.solve(problem)
+  remedy = if solution.recommended is none { reload.find(problem, exercise.pallets) } else { none }
   wrong = recheck.wrong_answers(exercise.printed, solution, problem.limits)
   old_loads = old_module.old_loads(problem.rig, problem.cargo, solution.given.span_in)
   corrections = report.corrections(wrong, solution, problem.limits, old_loads)
 
-  var text = report.answers(exercise, solution)
+  var text = report.answers(exercise, solution) + report.reload_advice(exercise, solution, remedy)
   if options.compare { text += report.old_answer(old_loads) }
   if options.holes { text += report.hole_table(solution) }
   ending = corrections.join("") + "\n"

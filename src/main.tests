@@ -1,6 +1,8 @@
 // These tests run the real main, with the real C module, on a simulated machine.
+import json
 import server/scenarios { CommandResult, run_command, write_file }
-import ./samples { workbook_of }
+import ./samples { pallets_of, workbook_of }
+import ./truck { Inches, Length, Pounds }
 
 // An exercise on the van, with one pallet. `more` is any further fields.
 fn exercise(limits: Str, hole: Int, weight_lb: Int, center_in: Int, more: Str = "") -> Text {
@@ -24,19 +26,24 @@ fn with_workbook(exercises: [Str], scene: fn()) {
 }
 
 // Runs the program on exercises for the van in examples/workbook.json.
-fn run_on_example_van(exercises: [Text], fifth_wheel_in: Int = 12) -> CommandResult {
+fn run_on_example_van(
+  exercises: [Text],
+  fifth_wheel_in: Int = 12,
+  options: Str = "",
+) -> CommandResult {
   book = [
     `{"rigs": {"van": {"tractor": {"steer_lb": 10400, "drive_lb": 8200, "wheelbase_in": 230,`,
     `"fifth_wheel_in": ` + "{fifth_wheel_in}" + `},`,
     `"trailer": {"length_in": 636, "kingpin_in": 36, "body_lb": 10500, "body_center_in": 310,`,
     `"slider": {"weight_lb": 3500, "first_hole_in": 420, "spacing_in": 6, "holes": 15}}}},`,
     `"limits": {"highway": {"steer_lb": 12000, "drive_lb": 34000, "trailer_lb": 34000,`,
-    `"gross_lb": 80000}}, "exercises": [` + exercises.join(",") + `]}`,
+    `"gross_lb": 80000}, "short span": {"steer_lb": 12000, "drive_lb": 34000,`,
+    `"trailer_lb": 34000, "span_in": 456}}, "exercises": [` + exercises.join(",") + `]}`,
   ]
   var run = CommandResult {}
   scenarios.run(main, autostart: false, () => {
     write_file("book.json", book.join("\n"))
-    run = run_command("book.json")
+    run = run_command("{options} book.json")
   })
 
   run
@@ -298,4 +305,99 @@ test "a mistake anywhere in the workbook means that no key is printed" with scen
       == CommandResult { exit_code: 2, stderr: "axle-key: \"lost.json\": no such file or folder\n" }
     expect run_command("").exit_code == 2
   })
+}
+
+// An exercise whose pallets each have a weight, a center and a length.
+fn loaded(
+  limits: Str,
+  hole: Int,
+  pallets: [(Pounds, Inches, Length)],
+  printed: Str = `{}`,
+) -> Text {
+  `{"name": "A", "rig": "van", "limits": `
+    + "\"{limits}\", \"hole\": {hole}, \"pallets\": {json.encode(pallets_of(pallets))}, "
+    + "\"printed\": {printed}}"
+}
+
+fn machinery(printed: Str = `{}`) -> Text {
+  loaded("short span", 3, [(12_000, 120, 96), (24_000, 500, 120)], printed)
+}
+
+// An exercise with rows of 48 inches, loaded from the nose with no gaps.
+fn rows(weights: [Pounds], printed: Str = `{}`) -> Text {
+  loaded(
+    "highway",
+    11,
+    List.filled_by(weights.size, at => (weights[at], 24 + 48 * at, 48)),
+    printed,
+  )
+}
+
+const heavy_in_front: List<Pounds> = [
+  5800, 5600, 5400, 5000, 4600, 4000, 3400, 2800, 2400, 2000, 1800, 1400, 1200,
+]
+
+test "the reload follows the recommendation, and the rest is about the load as written"
+    with scenarios {
+  key = """
+    A
+      In hole 3: over a limit
+        steer    11,012 lb  limit 12,000
+        drive    19,317 lb  limit 34,000
+        trailer  38,271 lb  limit 34,000  over by 4,271
+        gross    68,600 lb
+        span        432 in  limit 456
+      Workable holes: none
+      Recommended: none, as sliding the axles isn't enough
+      Reload: move pallet 2 to 453 in and use hole 7 (steer 11,236, drive 23,397, trailer 33,967)
+      Old calculation: steer 11,253, drive 23,688, trailer 33,660
+
+    1 exercise, 0 printed answers to correct. The rounding allowance is 1 lb on each axle group.
+
+    """
+  expect run_on_example_van([machinery()], options: "--compare") == CommandResult { stdout: key }
+
+  no_lengths = machinery().replace(`,"length_in":96`, "").replace(`,"length_in":120`, "")
+  with_reload = run_on_example_van([machinery()], options: "--compare --holes").stdout
+  expect run_on_example_van([no_lengths], options: "--compare --holes").stdout.lines()
+    == with_reload.lines().filter(line => not line.starts_with("  Reload: "))
+}
+
+test "each kind of reload, and no line when a hole works or there are no pallets" with scenarios {
+  run = run_on_example_van([
+    rows(List.filled(9, 4700)),
+    rows(heavy_in_front),
+    loaded("highway", 11, [
+      (21_000, 150, 96),
+      (2500, 246, 48),
+      (1000, 294, 48),
+      (2500, 342, 48),
+      (22_000, 414, 96),
+    ]),
+    rows(List.filled(13, 5000)),
+    loaded("highway", 11, [(15_000, 96, 96), (15_000, 240, 96), (10_000, 400, 96)]),
+  ])
+  expect run.exit_code == 0
+  expect run.stdout.lines().filter_map(line => line.strip_prefix("  Reload: ")) == [
+    "move pallet 9 to 462 in and use hole 1 (steer 11,820, drive 33,997, trailer 29,083)",
+    "swap pallets 3 and 7 and use hole 1 (steer 11,818, drive 33,952, trailer 32,230)",
+    "take off pallet 2 and use hole 11 (steer 11,786, drive 33,377, trailer 33,937)",
+    "none, as one change isn't enough",
+  ]
+
+  // This fifth wheel puts the steer axle over its limit even when the van is empty.
+  empty = run_on_example_van([rows([])], fifth_wheel_in: 230).stdout
+  expect empty.contains("Workable holes: none") and not empty.contains("Reload")
+}
+
+test "pallets that don't fit mean that no key is printed" with scenarios {
+  (entry, message) = each(
+    (loaded("highway", 11, [(4000, 100, 48), (4000, 148, 49)]), "pallets 1 and 2 overlap"),
+    (
+      loaded("highway", 11, [(4000, 24, 48), (4000, 612, 49)]),
+      "pallet 2 overhangs an end of the trailer",
+    ),
+  )
+  expect run_on_example_van([machinery(), entry])
+    == CommandResult { exit_code: 2, stderr: "axle-key: book.json: exercise A: {message}\n" }
 }

@@ -5,6 +5,7 @@ import unicode
 import ./balance { rounding_allowance_lb }
 import ./old_module
 import ./recheck { Printed }
+import ./reload { Reload, Remedy }
 import ./slider { Problem, Setting, Solution }
 import ./truck { Hole, Length, Limits, Load, Loads }
 import ./workbook { Exercise }
@@ -18,6 +19,14 @@ pub fn answers(exercise: Exercise, solution: Solution) -> Text {
     + indented(scale_ticket(given, exercise.problem.limits))
     + "  Workable holes: {hole_list(solution.workable_holes())}\n"
     + "  Recommended: {advice(solution)}\n"
+}
+
+// Returns the line that follows the recommendation. It's empty if there's nothing to reload.
+pub fn reload_advice(exercise: Exercise, solution: Solution, remedy: Remedy?) -> Text {
+  if exercise.pallets.is_empty() or solution.recommended is not none { return "" }
+
+  found = remedy else return "  Reload: none, as one change isn't enough\n"
+  "  Reload: {reload_or_none(found.reload)} ({load_list(found.loads)})\n"
 }
 
 // Returns a table of the loads in every hole.
@@ -107,6 +116,17 @@ fn yes_or_no(answer: Bool) -> Str {
 
 fn hole_or_none(answer: Hole?) -> Text {
   if answer is some(hole) { "{hole}" } else { "none" }
+}
+
+fn reload_or_none(answer: Reload?) -> Text {
+  Reload { change, hole } = answer else return "none"
+  action = match change {
+    :move(pallet, to_in) => "move pallet {pallet} to {to_in} in"
+    :swap(first, second) => "swap pallets {min(first, second)} and {max(first, second)}"
+    :take_off(pallet) => "take off pallet {pallet}"
+  }
+
+  "{action} and use hole {hole}"
 }
 
 fn verdict(setting: Setting) -> Str {

@@ -33,3 +33,12 @@ test reason {
   24_151, 24_150, 24_150, 24_150 => ""
   24_151, 24_150, 24_150, 24_152 => " (it took the cargo to be mid-trailer)"
 }
+
+test "a reload's numbers have no commas, and a swap has the lower pallet first" {
+  (change, words) = each(
+    (reload.Change.move(1000, 9999), "move pallet 1000 to 9999 in"),
+    (reload.Change.swap(2000, 1000), "swap pallets 1000 and 2000"),
+    (reload.Change.take_off(1000), "take off pallet 1000"),
+  )
+  expect reload_or_none(Reload { change, hole: 5000 }) == "{words} and use hole 5000"
+}
