@@ -32,25 +32,30 @@ fn page_for(exercise: Exercise, options: Options) -> Page {
   claim any slider.solve(problem) returned solution {
     problem == exercise.problem
       and result.text.bytes.starts_with(report.answers(exercise, solution))
-      and any old_module.old_loads(rig, cargo, span_in) returned old_loads {
-        (rig, cargo, span_in) == (problem.rig, problem.cargo, solution.given.span_in)
-          and result.text.bytes.ends_with(
-            report.correction_lines(
-              recheck.wrong_answers(exercise.printed, solution, problem.limits),
-              solution,
-              problem.limits,
-              old_loads,
-            ).join("") + "\n"
-          )
+      and any reload.find(_, _) returned remedy {
+        any old_module.old_loads(rig, cargo, span_in) returned old_loads {
+          (rig, cargo, span_in) == (problem.rig, problem.cargo, solution.given.span_in)
+            and result.text.bytes.ends_with(
+              report.correction_lines(
+                recheck.wrong_answers(
+                  exercise.printed, problem, exercise.pallets, solution, remedy,
+                ),
+                solution,
+                remedy,
+                problem.limits,
+                old_loads,
+              ).join("") + "\n"
+            )
+        }
       }
   }
 
   problem = exercise.problem
   solution = slider.solve(problem)
-  remedy = if solution.recommended is none { reload.find(problem, exercise.pallets) } else { none }
-  wrong = recheck.wrong_answers(exercise.printed, solution, problem.limits)
+  remedy = reload.find(problem, exercise.pallets)
+  wrong = recheck.wrong_answers(exercise.printed, problem, exercise.pallets, solution, remedy)
   old_loads = old_module.old_loads(problem.rig, problem.cargo, solution.given.span_in)
-  corrections = report.corrections(wrong, solution, problem.limits, old_loads)
+  corrections = report.corrections(wrong, solution, remedy, problem.limits, old_loads)
 
   var text = report.answers(exercise, solution) + report.reload_advice(exercise, solution, remedy)
   if options.compare { text += report.old_answer(old_loads) }
@@ -58,11 +63,11 @@ fn page_for(exercise: Exercise, options: Options) -> Page {
   ending = corrections.join("") + "\n"
 
   // No other claim needs this step. It shows that every solution meets the lemma's conditions.
-  proof recheck.corrections_settle(exercise.printed, solution, problem.limits)
+  proof recheck.corrections_settle(exercise.printed, problem, exercise.pallets, solution, remedy)
 
   // Whatever the options add goes between the answers and the corrections.
   prove ending.bytes
-    == report.correction_lines(wrong, solution, problem.limits, old_loads).join("") + "\n"
+    == report.correction_lines(wrong, solution, remedy, problem.limits, old_loads).join("") + "\n"
   prove (text.bytes + ending.bytes).starts_with(report.answers(exercise, solution))
   prove (text.bytes + ending.bytes).ends_with(ending)
   Page { text: text + ending, to_correct: corrections.size }

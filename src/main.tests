@@ -401,3 +401,53 @@ test "pallets that don't fit mean that no key is printed" with scenarios {
   expect run_on_example_van([machinery(), entry])
     == CommandResult { exit_code: 2, stderr: "axle-key: book.json: exercise A: {message}\n" }
 }
+
+fn printed_reload(written: Str) -> Text { `{"reload": ` + written + `}` }
+
+// An exercise in which holes 9 to 15 already work.
+fn balanced(printed: Str) -> Text {
+  loaded("highway", 11, [(20_000, 218, 72), (20_000, 418, 72)], printed)
+}
+
+test "a printed reload that works stands, even if it isn't the key's" with scenarios {
+  run = run_on_example_van([
+    machinery(printed_reload(`{"move": 2, "to_in": 453, "hole": 7}`)),
+    machinery(printed_reload(`{"move": 2, "to_in": 400, "hole": 7}`)),
+    machinery(printed_reload(`{"move": 2, "to_in": 228, "hole": 1}`)),  // They touch.
+    machinery(printed_reload(`{"take_off": 2, "hole": 3}`)),
+    rows(heavy_in_front, printed_reload(`{"swap": [10, 1], "hole": 5}`)),
+    rows(List.filled(13, 5000), printed_reload("null")),
+    balanced(printed_reload("null")),
+  ])
+  expect corrections_in(run) == []
+}
+
+test "a wrong printed reload is corrected" with scenarios {
+  (written, words) = each(
+    (`{"move": 2, "to_in": 400, "hole": 8}`, "move pallet 2 to 400 in and use hole 8"),
+    (`{"move": 2, "to_in": 227, "hole": 1}`, "move pallet 2 to 227 in and use hole 1"),
+    (`{"move": 2, "to_in": 10000, "hole": 1}`, "move pallet 2 to 10000 in and use hole 1"),
+    (`{"move": 3, "to_in": 400, "hole": 7}`, "move pallet 3 to 400 in and use hole 7"),
+    (`{"swap": [9, 1], "hole": 3}`, "swap pallets 1 and 9 and use hole 3"),
+    (`{"swap": [2, 2], "hole": 3}`, "swap pallets 2 and 2 and use hole 3"),
+    (`{"take_off": 3, "hole": 3}`, "take off pallet 3 and use hole 3"),
+    (`{"take_off": 2, "hole": 16}`, "take off pallet 2 and use hole 16"),
+    ("null", "none"),
+  )
+  expect corrections_in(run_on_example_van([machinery(printed_reload(written))]))
+    == ["reload: printed {words}, should be move pallet 2 to 453 in and use hole 7"]
+}
+
+test "a reload's correction comes last, and may be to none" with scenarios {
+  printed = `{"reload": {"take_off": 1, "hole": 11}, "recommended_hole": 1}`
+  expect corrections_in(run_on_example_van([
+    balanced(printed),
+    rows(List.filled(13, 5000), printed),
+  ]))
+    == [
+      "recommended hole: printed 1, should be 11",
+      "reload: printed take off pallet 1 and use hole 11, should be none",
+      "recommended hole: printed 1, should be none",
+      "reload: printed take off pallet 1 and use hole 11, should be none",
+    ]
+}

@@ -1,7 +1,8 @@
 // Rechecks the answers that were printed for an exercise.
 
 import json { Json }
-import ./balance { rounding_allowance_lb }
+import ./balance { Pallet, rounding_allowance_lb }
+import ./reload { Reload, Remedy }
 import ./slider { Problem, Solution, loads_in, works_in }
 import ./truck { Hole, Limits, Load, Loads }
 
@@ -13,30 +14,37 @@ pub data Printed {
   gross_lb: Load? = none,
   legal: Bool? = none,
   workable_holes: List<Hole>? = none,  // in any order
-  recommended_hole: Hole?? = none,     // null, which is some(none), says that no hole works
+  recommended_hole: Hole?? = none,  // null, which is some(none), says that no hole works
+  reload: Reload?? = none,  // null says that none is needed, or that one change isn't enough
 }
 
 // Any other null is refused, so that it can't go unchecked as if it were left out.
 Printed is Json { null_is_none = false }
 
-// Returns just the printed answers that need correcting.
-pub fn wrong_answers(printed: Printed, solution: Solution, limits: Limits) -> Printed {
+// Returns just the printed answers that need correcting. `remedy` is the key's own reload.
+pub fn wrong_answers(
+  printed: Printed,
+  problem: Problem,
+  pallets: [Pallet],
+  solution: Solution,
+  remedy: Remedy?,
+) -> Printed {
   spec actual = solution.given.loads
-  spec is_exact = must_be_exact(printed, actual, limits)
+  spec is_exact = must_be_exact(printed, actual, problem.limits)
   claim marks(
     result.steer_lb,
     printed.steer_lb,
-    is_right_load(printed.steer_lb, actual.steer_lb, limits.steer_lb, is_exact),
+    is_right_load(printed.steer_lb, actual.steer_lb, problem.limits.steer_lb, is_exact),
   )
   claim marks(
     result.drive_lb,
     printed.drive_lb,
-    is_right_load(printed.drive_lb, actual.drive_lb, limits.drive_lb, is_exact),
+    is_right_load(printed.drive_lb, actual.drive_lb, problem.limits.drive_lb, is_exact),
   )
   claim marks(
     result.trailer_lb,
     printed.trailer_lb,
-    is_right_load(printed.trailer_lb, actual.trailer_lb, limits.trailer_lb, is_exact),
+    is_right_load(printed.trailer_lb, actual.trailer_lb, problem.limits.trailer_lb, is_exact),
   )
   claim marks(
     result.gross_lb,
@@ -70,6 +78,7 @@ pub fn wrong_answers(printed: Printed, solution: Solution, limits: Limits) -> Pr
   claim if printed.drive_lb == actual.drive_lb { result.drive_lb is none }
   claim if printed.trailer_lb == actual.trailer_lb { result.trailer_lb is none }
 
+  limits = problem.limits
   loads = solution.given.loads
   workable = Set.of(solution.workable_holes())
   var wrong = Printed {
@@ -84,6 +93,13 @@ pub fn wrong_answers(printed: Printed, solution: Solution, limits: Limits) -> Pr
     workable_holes: unless(printed.workable_holes, holes => Set.of(holes) == workable),
     recommended_hole: unless(printed.recommended_hole, advice => {
       if advice is some(hole) { workable.has(hole) } else { workable.is_empty() }
+    }),
+    reload: unless(printed.reload, advice => {
+      if advice is some(change) {
+        workable.is_empty() and change.works(problem, pallets)
+      } else {
+        remedy is none
+      }
     }),
   }
 
@@ -157,6 +173,7 @@ pub spec fn Printed.count(self) -> Int {
     + Int(@legal is not none)
     + Int(@workable_holes is not none)
     + Int(@recommended_hole is not none)
+    + Int(@reload is not none)
 }
 
 // The number of an exercise's printed answers that are wrong, going by the exercise alone.
@@ -187,19 +204,31 @@ pub spec fn wrong_count(problem: Problem, printed: Printed) -> Int {
 }
 
 // Once the corrections are made, a second run finds nothing to correct.
-pub proof fn corrections_settle(printed: Printed, solution: Solution, limits: Limits) {
+pub proof fn corrections_settle(
+  printed: Printed,
+  problem: Problem,
+  pallets: [Pallet],
+  solution: Solution,
+  remedy: Remedy?,
+) {
   require Load.of(solution.given.loads.gross_lb()) is not none
   require match solution.recommended {
     some(best) => solution.has_workable(best.hole)
     none => every hole: Hole { not solution.has_workable(hole) }
   }
 
-  spec second = corrected(printed, wrong_answers(printed, solution, limits), solution)
-  claim wrong_answers(second, solution, limits).count() == 0
+  spec wrong = wrong_answers(printed, problem, pallets, solution, remedy)
+  spec second = corrected(printed, wrong, solution, remedy)
+  claim wrong_answers(second, problem, pallets, solution, remedy).count() == 0
 }
 
 // The printed answers, with the key's own in place of those that are wrong.
-spec fn corrected(printed: Printed, wrong: Printed, solution: Solution) -> Printed {
+spec fn corrected(
+  printed: Printed,
+  wrong: Printed,
+  solution: Solution,
+  remedy: Remedy?,
+) -> Printed {
   Loads { steer_lb, drive_lb, trailer_lb } = solution.given.loads
   Printed {
     steer_lb: replaced(printed.steer_lb, wrong.steer_lb, steer_lb),
@@ -217,6 +246,7 @@ spec fn corrected(printed: Printed, wrong: Printed, solution: Solution) -> Print
       wrong.recommended_hole,
       some(solution.recommended?.hole),
     ),
+    reload: replaced(printed.reload, wrong.reload, some(remedy?.reload)),
   }
 }
 

@@ -1,5 +1,6 @@
 // Finds one change to the load after which a hole is workable.
 
+import json { Json }
 import ./balance { Cargo, Pallet }
 import ./layout
 import ./slider { Problem }
@@ -12,17 +13,72 @@ pub type Change = move(pallet: Number, to_in: Inches) | swap(Number, Number) | t
 
 pub data Reload { change: Change, hole: Hole }
 
+// A reload as it's written in a workbook.
+pub data Written {
+  move: Number? = none,
+  to_in: Inches? = none,
+  swap: [Number; 2]? = none,
+  take_off: Number? = none,
+  hole: Hole,
+}
+  where change_of(move, to_in, swap, take_off) is not none,
+    "has to be one move (with to_in), swap or take_off"
+
+Written is Json { null_is_none = false }
+
+fn change_of(move: Number?, to_in: Inches?, pair: [Number; 2]?, take_off: Number?) -> Change? {
+  match (move, to_in, pair, take_off) {
+    (some(pallet), some(place), none, none) => :move(pallet, place)
+    (none, none, some(pallets), none) => :swap(pallets[0], pallets[1])
+    (none, none, none, some(pallet)) => :take_off(pallet)
+    else => none
+  }
+}
+
+pub Reload is StandIn {
+  fn stand_in(self) -> Written {
+    match @change {
+      :move(pallet, to_in) => Written { move: pallet, to_in, hole: @hole }
+      :swap(first, second) => Written { swap: [first, second], hole: @hole }
+      :take_off(pallet) => Written { take_off: pallet, hole: @hole }
+    }
+  }
+
+  fn from_stand_in(take written: Written) -> Reload? {
+    change = try change_of(written.move, written.to_in, written.swap, written.take_off)
+    Reload { change, hole: written.hole }
+  }
+}
+
 // The key's reload, and the axle loads once it's made.
 pub data Remedy { reload: Reload, loads: Loads }
 
-// Takes the pallets that make up the problem's cargo. Returns none if one change isn't enough.
+// Takes the pallets that make up the problem's cargo. Returns none if a hole already works, or if
+// one change isn't enough.
 pub fn find(problem: Problem, pallets: [Pallet]) -> Remedy? {
+  if pallets.is_empty() or problem.has_workable_hole() { return none }
+
   change = try (shortest_move(problem, pallets)
     else closest_swap(problem, pallets)
     else lightest_take_off(problem, pallets))
   best = slider.solve(reloaded(problem, pallets, change)).recommended
     else panic("a change is only chosen if a hole works after it")
   Remedy { reload: Reload { change, hole: best.hole }, loads: best.loads }
+}
+
+// Says whether the pallets fit after any reload that may be printed, and its hole is then workable.
+pub fn Reload.works(self, problem: Problem, pallets: [Pallet]) -> Bool {
+  trailer_in = problem.rig.trailer.length_in
+  fits = match @change {
+    :move(number, to_in) => number <= pallets.size
+      and layout.free_places(pallets, number - 1, trailer_in).get(to_in) == true
+    :swap(first, second) => first != second
+      and max(first, second) <= pallets.size
+      and layout.can_swap(pallets, first - 1, second - 1, trailer_in)
+    :take_off(number) => number <= pallets.size
+  }
+
+  fits and reloaded(problem, pallets, @change).is_workable_in(@hole)
 }
 
 // Each of these searches goes in the order that breaks ties, and keeps the first of its best.

@@ -49,11 +49,13 @@ pub fn old_answer(old_loads: Loads) -> Text { "  Old calculation: {load_list(old
 pub fn corrections(
   wrong: Printed,
   solution: Solution,
+  remedy: Remedy?,
   limits: Limits,
   old_loads: Loads,
 ) -> List<Text> {
   claim result.size == wrong.count()
-  claim result.map(line => line.bytes) == correction_lines(wrong, solution, limits, old_loads)
+  claim result.map(line => line.bytes)
+    == correction_lines(wrong, solution, remedy, limits, old_loads)
 
   loads = solution.given.loads
   var lines = List<Text>()
@@ -83,6 +85,10 @@ pub fn corrections(
   if wrong.recommended_hole is some(printed) {
     right = hole_or_none(solution.recommended?.hole)
     lines.push(correction("recommended hole", hole_or_none(printed), right))
+  }
+
+  if wrong.reload is some(printed) {
+    lines.push(correction("reload", reload_or_none(printed), reload_or_none(remedy?.reload)))
   }
 
   lines
@@ -210,6 +216,7 @@ fn indented(text: Str) -> Text { text.lines().map(line => "    {line}\n").join("
 pub spec fn correction_lines(
   wrong: Printed,
   solution: Solution,
+  remedy: Remedy?,
   limits: Limits,
   old_loads: Loads,
 ) -> [[u8]] {
@@ -227,6 +234,7 @@ pub spec fn correction_lines(
     + legal_line(wrong.legal)
     + workable_line(wrong.workable_holes, solution)
     + recommended_line(wrong.recommended_hole, solution)
+    + reload_line(wrong.reload, remedy)
 }
 
 spec fn load_line(label: [u8], printed: Int?, actual: Int, limit: Int?, old_lb: Int) -> [[u8]] {
@@ -290,6 +298,25 @@ spec fn recommended_line(printed: Hole??, solution: Solution) -> [[u8]] {
   said: [u8] = if advice is some(hole) { signed_decimal(hole) } else { "none" }
   right: [u8] = if solution.recommended is some(best) { signed_decimal(best.hole) } else { "none" }
   [line_of("recommended hole", said, right)]
+}
+
+spec fn reload_line(printed: Reload??, remedy: Remedy?) -> [[u8]] {
+  advice = printed else return []
+  said: [u8] = if advice is some(change) { reload_words(change) } else { "none" }
+  right: [u8] = if remedy is some(best) { reload_words(best.reload) } else { "none" }
+  [line_of("reload", said, right)]
+}
+
+spec fn reload_words(advice: Reload) -> [u8] {
+  action: [u8] = match advice.change {
+    :move(pallet, to_in) =>
+      "move pallet ".bytes + signed_decimal(pallet) + " to " + signed_decimal(to_in) + " in"
+    :swap(a, b) =>
+      "swap pallets ".bytes + signed_decimal(min(a, b)) + " and " + signed_decimal(max(a, b))
+    :take_off(pallet) => "take off pallet ".bytes + signed_decimal(pallet)
+  }
+
+  action + " and use hole " + signed_decimal(advice.hole)
 }
 
 spec fn line_of(label: [u8], printed: [u8], right: [u8]) -> [u8] {

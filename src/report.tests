@@ -13,7 +13,7 @@ fn blames(printed_lb: Int, old_lb: Int) -> Bool {
   solution = slider.solve(problem)
   old_loads = Loads { ..solution.given.loads, drive_lb: old_lb }
   wrong = Printed { drive_lb: printed_lb }
-  corrections(wrong, solution, problem.limits, old_loads)[0].contains("mid-trailer")
+  corrections(wrong, solution, none, problem.limits, old_loads)[0].contains("mid-trailer")
 }
 
 test blames {

@@ -68,6 +68,10 @@ fn Workbook.exercise(self, entry: Entry) -> Exercise {
     fail entry.mistake("pallet {at + 1} is behind the trailer")
   }
 
+  if pallets.is_empty() and entry.printed.reload is not none {
+    fail entry.mistake("a printed reload needs pallets with lengths")
+  }
+
   cargo = Cargo.of(entry.pallets) else fail entry.mistake("the cargo is over a billion pounds")
   problem = Problem { rig, cargo, limits, hole: entry.hole }
   Exercise { name: entry.name, problem, pallets, printed: entry.printed }

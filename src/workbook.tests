@@ -37,6 +37,7 @@ test "a printed answer is refused or kept as it was written, and never dropped" 
     "legal",
     "workable_holes",
     "recommended_hole",
+    "reload",
   )
   answer =
     each("null", "true", "false", "0", "5", "0.5", `""`, `"none"`, "[]", "[5]", "[null]", `{}`)
@@ -134,4 +135,61 @@ test "a mistake in the lengths is refused, with its exercise and pallets" {
     (`48}`, `10001}`, "line 7: exercises[0].pallets[0].length_in: must be 1 to 10000"),
   )
   expect read(with_lengths().replace(before, after)) fails BadWorkbook { message }
+}
+
+fn with_reload(book: Str, written: Str) -> Text {
+  book.replace(`"hole": 3`, `"hole": 3, "printed": {"reload":` + written + `}`)
+}
+
+test "a printed reload is kept as it was written, even if this truck doesn't have its numbers" {
+  written = each(
+    `{"move":10000,"to_in":10000,"hole":10000}`,
+    `{"move":1,"to_in":0,"hole":2}`,
+    `{"swap":[4,1],"hole":7}`,
+    `{"swap":[2,2],"hole":7}`,
+    `{"take_off":3,"hole":7}`,
+    `null`,
+  )
+  expect json.encode(read(with_reload(with_lengths(), written))[0].printed)
+    == `{"reload":` + written + `}`
+
+  no_pallets =
+    workbook_of([`{"name": "A", "rig": "van", "limits": "none", "hole": 3, "pallets": []}`])
+  expect read(with_reload(each(sample(), no_pallets), written)) fails BadWorkbook {
+    message: "exercise A: a printed reload needs pallets with lengths",
+  }
+}
+
+// Returns what's said of a printed reload, after its line and path.
+fn reload_complaint(written: Str) -> Text {
+  _ = read(with_reload(with_lengths(), written)) catch e {
+    return e.message.trim_prefix("line 7: exercises[0].printed.reload")
+  }
+
+  "accepted"
+}
+
+const no_such_form = ": has to be one move (with to_in), swap or take_off"
+
+test reload_complaint {
+  `{"hole":7}`                           => no_such_form
+  `{"move":1,"hole":7}`                  => no_such_form
+  `{"take_off":1,"to_in":5,"hole":7}`    => no_such_form
+  `{"take_off":1,"swap":[1,2],"hole":7}` => no_such_form
+  `{"take_off":1,"move":null,"hole":7}`  => ".move: is null"
+  `{"take_off":1}`                       => ".hole: is needed"
+  `{"take_off":1,"take_off":2,"hole":7}` => ".take_off: appears twice"
+  `{"take_off":1,"hole":7,"why":1}`      => ".why: the name at column 105 isn't allowed here"
+  `{"take_off":0,"hole":7}`              => ".take_off: must be 1 to 10000"
+  `{"take_off":1,"hole":0}`              => ".hole: must be 1 to 10000"
+  `{"take_off":1,"hole":10001}`          => ".hole: must be 1 to 10000"
+  `{"move":10001,"to_in":5,"hole":7}`    => ".move: must be 1 to 10000"
+  `{"move":1,"to_in":-1,"hole":7}`       => ".to_in: must be 0 to 10000"
+  `{"move":1,"to_in":10001,"hole":7}`    => ".to_in: must be 0 to 10000"
+  `{"move":1,"to_in":5.5,"hole":7}`      => ".to_in: must be a whole number"
+  `{"swap":[1,0],"hole":7}`              => ".swap[1]: must be 1 to 10000"
+  `{"swap":[1],"hole":7}`                => ".swap: has the wrong number of items"
+  `{"swap":[1,2,3],"hole":7}`            => ".swap[2]: has the wrong number of items"
+  `"none"`                               => ": must be an object"
+  `[]`                                   => ": must be an object"
 }
