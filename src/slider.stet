@@ -2,6 +2,7 @@
 
 import ./balance { Cargo, axle_loads }
 import ./old_module { Excess, OldModule }
+import ./shortlist
 import ./truck { Hole, Length, Limits, Loads, Rig }
 
 // A loaded truck, the hole that its axles are in and the limits that it has to meet.
@@ -74,7 +75,8 @@ pub fn Problem.is_workable_in(self, hole: Hole) -> Bool {
 fn is_over(value: Int, limit: Int?) -> Bool { limit is some(most) and value > most }
 
 pub fn Problem.has_workable_hole(self) -> Bool {
-  for hole in 1..=@rig.trailer.slider.holes {
+  holes = shortlist.holes_to_try(@rig, @cargo, @limits)
+  for hole in holes.first..=holes.last {
     if @is_workable_in(hole) { return true }
   }
 

@@ -1,6 +1,7 @@
 #!/usr/bin/env python3
 # Compares the reloads of the built program, $PROGRAM, with a plain model that tries every change in
 # every hole. The trailers are short, so that it can, and so that ties and tight fits are common.
+# Then it runs a thousand ordinary exercises, and the largest trailer.
 import collections
 import itertools
 import json
@@ -15,7 +16,7 @@ GROUPS = ["steer_lb", "drive_lb", "trailer_lb"]
 Case = collections.namedtuple("Case", "rig limits hole pallets printed", defaults=[{}])
 
 
-def run(cases):
+def run(cases, seconds=60):
     """Returns the exit code, and each exercise's lines after its recommendation."""
     fields = ["weight_lb", "center_in", "length_in"]
     book = {"rigs": {}, "limits": {}, "exercises": []}
@@ -26,7 +27,8 @@ def run(cases):
             "pallets": [dict(zip(fields, pallet)) for pallet in case.pallets]})
     with open("book.json", "w") as file:
         json.dump(book, file)
-    key = subprocess.run([os.environ["PROGRAM"], "book.json"], stdout=subprocess.PIPE, text=True)
+    command = [os.environ["PROGRAM"], "book.json"]
+    key = subprocess.run(command, stdout=subprocess.PIPE, text=True, timeout=seconds)
     pages = key.stdout.split("\n\n")[:-1]
     assert len(pages) == len(cases), key.returncode
     return key.returncode, [page.split("Recommended")[1].split("\n")[1:] for page in pages]
@@ -188,3 +190,27 @@ assert code == 1
 # With the key's own reloads printed, nothing is left to correct.
 corrected = [case._replace(printed={"reload": best}) for case, best in zip(cases, bests)]
 assert run(corrected) == (0, expected)
+
+# These have many free places, and every change has to be tried.
+none = ["  Reload: none, as one change isn't enough"]
+tight = {"steer_lb": 12000, "drive_lb": 20000, "trailer_lb": 20000}
+van = {"tractor": {"steer_lb": 10400, "drive_lb": 8200, "wheelbase_in": 230, "fifth_wheel_in": 12},
+       "trailer": {"length_in": 636, "kingpin_in": 36, "body_lb": 10500, "body_center_in": 310,
+                   "slider": {"weight_lb": 3500, "first_hole_in": 420, "spacing_in": 6, "holes": 15}}}
+ordinary = Case(van, tight, 1, [(1700, 6 + 12 * at, 12) for at in range(26)])
+assert run([ordinary] * 1000, seconds=10) == (0, [none] * 1000)
+
+slider = {"weight_lb": 3500, "first_hole_in": 1, "spacing_in": 1, "holes": 10000}
+largest = dict(van, trailer=dict(van["trailer"], length_in=10000, kingpin_in=0, slider=slider))
+half_full = Case(largest, tight, 1, [(10, center, 1) for center in range(1, 10000, 2)])
+full = Case(largest, tight, 1, [(10, center, 1) for center in range(1, 10000)])
+assert run([half_full, full]) == (0, [none, none])
+
+# Here the numbers are as large as they may be, and so are the products in the search.
+most = 1_000_000_000
+heaviest = {
+    "tractor": {"steer_lb": most, "drive_lb": most, "wheelbase_in": 10000, "fifth_wheel_in": -10000},
+    "trailer": dict(largest["trailer"], body_lb=most, body_center_in=10000,
+                    slider=dict(slider, weight_lb=most, first_hole_in=9999, holes=2))}
+case = Case(heaviest, {"drive_lb": most}, 1, [(most, 5000, 2)])
+assert run([case]) == (0, [key_lines(case, best_reload(case))])

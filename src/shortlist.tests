@@ -1,0 +1,34 @@
+import ./samples { cargo_of, highway, van }
+import ./slider { Problem }
+import ./truck { Inches, Pounds }
+
+test "just the numbers whose product is below the bound are kept" {
+  (factor, bound) = (each(-3..=3), each(-7..=7))
+  kept = Run { first: -2, last: 5 }.with_product_below(factor, bound)
+  for number in -9..=9 {
+    expect (kept.first <= number <= kept.last) == (-2 <= number <= 5 and factor * number < bound)
+  }
+}
+
+test "each limit, and tipping, shortens the list" {
+  // The workable holes for these loads are worked out in slider.tests.
+  cargo = cargo_of([(40_000, 296)])
+  expect holes_to_try(van, cargo, Limits { ..highway, drive_lb: 29_375 })
+    == Run { first: 5, last: 9 }
+  expect holes_to_try(van, cargo, Limits { steer_lb: 10_900 }) == Run { first: 1, last: 2 }
+  expect holes_to_try(van, cargo, Limits { span_in: 429 }) == Run { first: 1, last: 3 }
+  expect holes_to_try(van, cargo, Limits { gross_lb: 71_999 }) == Run { first: 1, last: 0 }
+  expect holes_to_try(van, cargo_of([(10_000, 636)]), Limits {}) == Run { first: 5, last: 11 }
+}
+
+test "no workable hole is left out, on any rig" (
+  rig: Rig,
+  pallet: (Pounds, Inches),
+  limits: Limits,
+) {
+  problem = Problem { rig, cargo: cargo_of([pallet]), limits, hole: 1 }
+  holes = holes_to_try(rig, problem.cargo, limits)
+  for hole in 1..=rig.trailer.slider.holes {
+    if problem.is_workable_in(hole) { expect holes.first <= hole <= holes.last }
+  }
+}
