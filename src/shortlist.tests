@@ -1,6 +1,5 @@
 import ./samples { cargo_of, highway, van }
-import ./slider { Problem }
-import ./truck { Inches, Pounds }
+import ./truck { Inches, Limits, Pounds }
 
 test "just the numbers whose product is below the bound are kept" {
   (factor, bound) = (each(-3..=3), each(-7..=7))
@@ -10,15 +9,18 @@ test "just the numbers whose product is below the bound are kept" {
   }
 }
 
+fn on_the_van(cargo: balance.Cargo, limits: Limits) -> Run {
+  holes_to_try(Problem { rig: van, cargo, limits, hole: 1 })
+}
+
 test "each limit, and tipping, shortens the list" {
   // The workable holes for these loads are worked out in slider.tests.
   cargo = cargo_of([(40_000, 296)])
-  expect holes_to_try(van, cargo, Limits { ..highway, drive_lb: 29_375 })
-    == Run { first: 5, last: 9 }
-  expect holes_to_try(van, cargo, Limits { steer_lb: 10_900 }) == Run { first: 1, last: 2 }
-  expect holes_to_try(van, cargo, Limits { span_in: 429 }) == Run { first: 1, last: 3 }
-  expect holes_to_try(van, cargo, Limits { gross_lb: 71_999 }) == Run { first: 1, last: 0 }
-  expect holes_to_try(van, cargo_of([(10_000, 636)]), Limits {}) == Run { first: 5, last: 11 }
+  expect on_the_van(cargo, Limits { ..highway, drive_lb: 29_375 }) == Run { first: 5, last: 9 }
+  expect on_the_van(cargo, Limits { steer_lb: 10_900 }) == Run { first: 1, last: 2 }
+  expect on_the_van(cargo, Limits { span_in: 429 }) == Run { first: 1, last: 3 }
+  expect on_the_van(cargo, Limits { gross_lb: 71_999 }) == Run { first: 1, last: 0 }
+  expect on_the_van(cargo_of([(10_000, 636)]), Limits {}) == Run { first: 5, last: 11 }
 }
 
 test "no workable hole is left out, on any rig" (
@@ -27,7 +29,7 @@ test "no workable hole is left out, on any rig" (
   limits: Limits,
 ) {
   problem = Problem { rig, cargo: cargo_of([pallet]), limits, hole: 1 }
-  holes = holes_to_try(rig, problem.cargo, limits)
+  holes = holes_to_try(problem)
   for hole in 1..=rig.trailer.slider.holes {
     if problem.is_workable_in(hole) { expect holes.first <= hole <= holes.last }
   }

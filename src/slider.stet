@@ -60,6 +60,8 @@ fn tips(rig: Rig, loads: Loads) -> Bool {
 // This is for searching, which tries too many loads to call the old module on each. A hole that the
 // slider doesn't have isn't workable.
 pub fn Problem.is_workable_in(self, hole: Hole) -> Bool {
+  claim result == works_in(self, hole)
+
   if hole > @rig.trailer.slider.holes { return false }
 
   span_in = @rig.trailer.span_in(hole)
@@ -75,8 +77,14 @@ pub fn Problem.is_workable_in(self, hole: Hole) -> Bool {
 fn is_over(value: Int, limit: Int?) -> Bool { limit is some(most) and value > most }
 
 pub fn Problem.has_workable_hole(self) -> Bool {
-  holes = shortlist.holes_to_try(@rig, @cargo, @limits)
-  for hole in holes.first..=holes.last {
+  claim result == some_hole_works(self)
+
+  holes = shortlist.holes_to_try(self)
+  for hole in holes.first..holes.last + 1 {
+    invariant every tried: Hole {
+      if tried < hole { not works_in(self, tried) }
+    }
+
     if @is_workable_in(hole) { return true }
   }
 
@@ -175,6 +183,10 @@ pub spec fn works_in(problem: Problem, hole: Hole) -> Bool {
   hole <= trailer.slider.holes
     and is_within(problem.limits, loads_in(problem, hole), trailer.span_in(hole))
     and stands(problem.rig, loads_in(problem, hole))
+}
+
+pub spec fn some_hole_works(problem: Problem) -> Bool {
+  any hole: Hole { works_in(problem, hole) }
 }
 
 pub spec fn Solution.has_workable(self, hole: Int) -> Bool {
