@@ -48,17 +48,46 @@ pub fn Cargo.of(pallets: [Pallet]) -> Cargo? {
   cargo
 }
 
-// The pallet has to be part of this cargo.
 pub fn Cargo.without(self, pallet: Pallet) -> Cargo {
+  proved require @could_include(pallet)
+  claim never panics
+
   Cargo {
     weight_lb: @weight_lb - pallet.weight_lb,
     moment: @moment - pallet.weight_lb * pallet.center_in,
   }
 }
 
-// The pallet has to be part of this cargo.
 pub fn Cargo.with_moved(self, pallet: Pallet, to_in: Inches) -> Cargo {
+  proved require @could_include(pallet)
+  claim never panics
+
   Cargo { ..self, moment: @moment + pallet.weight_lb * (to_in - pallet.center_in) }
+}
+
+// What's left without the pallet has a moment that its weight could have.
+pub spec fn Cargo.could_include(self, pallet: Pallet) -> Bool {
+  0 <= @moment - pallet.weight_lb * pallet.center_in <= (@weight_lb - pallet.weight_lb) * 10_000
+}
+
+pub spec fn Cargo.is_total_of(self, pallets: [Pallet]) -> Bool {
+  @weight_lb == pallets.sum(pallet => pallet.weight_lb)
+    and @moment == pallets.sum(pallet => pallet.weight_lb * pallet.center_in)
+}
+
+pub proof fn includes_its_pallets(cargo: Cargo, pallets: [Pallet], at: Int) {
+  require cargo.is_total_of(pallets) and 0 <= at < pallets.size
+  claim cargo.could_include(pallets[at])
+
+  sum_without(pallets, at, pallet => pallet.weight_lb)
+  sum_without(pallets, at, pallet => pallet.weight_lb * pallet.center_in)
+  moment_is_bounded(pallets.without(at))
+}
+
+proof fn moment_is_bounded(pallets: [Pallet]) {
+  claim 0
+    <= pallets.sum(pallet => pallet.weight_lb * pallet.center_in)
+    <= pallets.sum(pallet => pallet.weight_lb) * 10_000
 }
 
 // Divides to the nearest whole number. A half goes up, whatever the sign.

@@ -141,3 +141,11 @@ pub spec fn swapped(pallets: [Pallet], first: Int, second: Int) -> [Pallet] {
     pallets[first].center_in,
   )
 }
+
+// Pallets that have lengths and fit all have different centers, so their number is limited.
+pub proof fn few_fit(pallets: [Pallet], trailer_in: Length) {
+  require fit(pallets, trailer_in) and every pallet in pallets { pallet.length_in is not none }
+  claim pallets.size <= 10_000
+
+  pigeonhole_in_range(pallets, pallet => pallet.center_in, 1, 10_001)
+}

@@ -8,9 +8,10 @@ import io
 import printf
 import ./old_module
 import ./recheck
-import ./reload
+import ./reload { Remedy }
 import ./report
-import ./slider
+import ./slider { Solution }
+import ./truck { Loads }
 import ./workbook { Exercise }
 
 // Works out the axle loads and slider holes for each exercise, and rechecks its printed answers.
@@ -26,28 +27,20 @@ Options is cli.Cli { workbook as "WORKBOOK" }
 data Page { text: Text, to_correct: Size }
 
 fn page_for(exercise: Exercise, options: Options) -> Page {
-  claim result.to_correct == recheck.wrong_count(exercise.problem, exercise.printed)
+  claim result.to_correct
+    == recheck.wrong_count(exercise.problem, exercise.pallets, exercise.printed)
 
   // The page begins with this exercise's answers, and ends with its corrections and a blank line.
   claim any slider.solve(problem) returned solution {
-    problem == exercise.problem
-      and result.text.bytes.starts_with(report.answers(exercise, solution))
-      and any reload.find(_, _) returned remedy {
-        any old_module.old_loads(rig, cargo, span_in) returned old_loads {
-          (rig, cargo, span_in) == (problem.rig, problem.cargo, solution.given.span_in)
-            and result.text.bytes.ends_with(
-              report.correction_lines(
-                recheck.wrong_answers(
-                  exercise.printed, problem, exercise.pallets, solution, remedy,
-                ),
-                solution,
-                remedy,
-                problem.limits,
-                old_loads,
-              ).join("") + "\n"
-            )
-        }
+    any reload.find(reloaded, pallets) returned remedy {
+      any old_module.old_loads(rig, cargo, span_in) returned old_loads {
+        problem == exercise.problem
+          and reloaded == problem
+          and pallets == exercise.pallets
+          and (rig, cargo, span_in) == (problem.rig, problem.cargo, solution.given.span_in)
+          and is_page(result.text, exercise, solution, remedy, old_loads)
       }
+    }
   }
 
   problem = exercise.problem
@@ -58,9 +51,14 @@ fn page_for(exercise: Exercise, options: Options) -> Page {
   corrections = report.corrections(wrong, solution, remedy, problem.limits, old_loads)
 
   var text = report.answers(exercise, solution) + report.reload_advice(exercise, solution, remedy)
+  spec beginning = text.bytes
   if options.compare { text += report.old_answer(old_loads) }
   if options.holes { text += report.hole_table(solution) }
   ending = corrections.join("") + "\n"
+
+  proof recheck.marks_the_wrong_answers(
+    exercise.printed, problem, exercise.pallets, solution, remedy,
+  )
 
   // No other claim needs this step. It shows that every solution meets the lemma's conditions.
   proof recheck.corrections_settle(exercise.printed, problem, exercise.pallets, solution, remedy)
@@ -68,9 +66,31 @@ fn page_for(exercise: Exercise, options: Options) -> Page {
   // Whatever the options add goes between the answers and the corrections.
   prove ending.bytes
     == report.correction_lines(wrong, solution, remedy, problem.limits, old_loads).join("") + "\n"
-  prove (text.bytes + ending.bytes).starts_with(report.answers(exercise, solution))
+  prove beginning
+    == report.answers(exercise, solution).bytes + report.reload_advice(exercise, solution, remedy)
+  prove text.bytes.starts_with(beginning)
+  prove (text.bytes + ending.bytes).starts_with(beginning)
   prove (text.bytes + ending.bytes).ends_with(ending)
+  prove is_page(text.bytes + ending.bytes, exercise, solution, remedy, old_loads)
   Page { text: text + ending, to_correct: corrections.size }
+}
+
+spec fn is_page(
+  text: [u8],
+  exercise: Exercise,
+  solution: Solution,
+  remedy: Remedy?,
+  old_loads: Loads,
+) -> Bool {
+  opaque
+  problem = exercise.problem
+  wrong = recheck.wrong_answers(exercise.printed, problem, exercise.pallets, solution, remedy)
+  text.starts_with(
+    report.answers(exercise, solution).bytes + report.reload_advice(exercise, solution, remedy)
+  )
+    and text.ends_with(
+      report.correction_lines(wrong, solution, remedy, problem.limits, old_loads).join("") + "\n"
+    )
 }
 
 // Returns the number of printed answers that need correcting.
@@ -85,7 +105,8 @@ fn print_key(exercises: [Exercise], options: Options) -> Size {
   }
 
   var to_correct: Size = 0
-  for exercise in exercises {
+  for at, exercise in exercises {
+    invariant to_correct == total_wrong(exercises[..at])
     invariant io.printed() == text_of(page_for.calls)
 
     page = page_for(exercise, options)
@@ -102,7 +123,9 @@ spec fn text_of(pages: [CallOf<page_for>]) -> [u8] {
 }
 
 spec fn total_wrong(exercises: [Exercise]) -> Int {
-  exercises.sum(exercise => recheck.wrong_count(exercise.problem, exercise.printed))
+  exercises.sum(
+    exercise => recheck.wrong_count(exercise.problem, exercise.pallets, exercise.printed)
+  )
 }
 
 fn main() -> u8 {

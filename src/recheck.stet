@@ -29,6 +29,8 @@ pub fn wrong_answers(
   solution: Solution,
   remedy: Remedy?,
 ) -> Printed {
+  proved require reload.is_load_of(problem, pallets)
+
   spec actual = solution.given.loads
   spec is_exact = must_be_exact(printed, actual, problem.limits)
   claim marks(
@@ -62,6 +64,12 @@ pub fn wrong_answers(
   claim marks(result.recommended_hole, printed.recommended_hole, match printed.recommended_hole {
     some(some(hole)) => solution.has_workable(hole)
     else => every hole: Hole { not solution.has_workable(hole) }
+  })
+
+  claim marks(result.reload, printed.reload, match printed.reload {
+    some(some(advice)) => (every hole: Hole { not solution.has_workable(hole) })
+      and reload.works_after(problem, pallets, advice.change, advice.hole)
+    else => remedy is none
   })
 
   // Whatever the rules above say, a trainee who adds up the corrected loads gets the truck's
@@ -177,7 +185,8 @@ pub spec fn Printed.count(self) -> Int {
 }
 
 // The number of an exercise's printed answers that are wrong, going by the exercise alone.
-pub spec fn wrong_count(problem: Problem, printed: Printed) -> Int {
+pub spec fn wrong_count(problem: Problem, pallets: [Pallet], printed: Printed) -> Int {
+  opaque
   Problem { limits, .. } = problem
   actual = loads_in(problem, problem.hole)
   Loads { steer_lb, drive_lb, trailer_lb } = actual
@@ -201,6 +210,37 @@ pub spec fn wrong_count(problem: Problem, printed: Printed) -> Int {
     )
     + Int(printed.recommended_hole is some(some(hole)) and not works_in(problem, hole))
     + Int(printed.recommended_hole is some(none) and any hole: Hole { works_in(problem, hole) })
+    + Int(printed.reload is some(advice) and not is_right_reload(problem, pallets, advice))
+}
+
+pub spec fn is_right_reload(problem: Problem, pallets: [Pallet], printed: Reload?) -> Bool {
+  opaque
+  advice = printed else return reload.is_none_right(problem, pallets)
+  not slider.some_hole_works(problem)
+    and reload.works_after(problem, pallets, advice.change, advice.hole)
+}
+
+// Given the key's solution and reload, the answers that are marked are those that are wrong.
+pub proof fn marks_the_wrong_answers(
+  printed: Printed,
+  problem: Problem,
+  pallets: [Pallet],
+  solution: Solution,
+  remedy: Remedy?,
+) {
+  require reload.is_load_of(problem, pallets)
+  require solution.given.loads == loads_in(problem, problem.hole)
+  require solution.given.is_workable() == works_in(problem, problem.hole)
+  require every hole: Hole { solution.has_workable(hole) == works_in(problem, hole) }
+  require (remedy is none) == reload.is_none_right(problem, pallets)
+
+  spec wrong = wrong_answers(printed, problem, pallets, solution, remedy)
+  claim marks(
+    wrong.reload,
+    printed.reload,
+    printed.reload is some(advice) and is_right_reload(problem, pallets, advice),
+  )
+  claim wrong.count() == wrong_count(problem, pallets, printed)
 }
 
 // Once the corrections are made, a second run finds nothing to correct.
@@ -215,6 +255,11 @@ pub proof fn corrections_settle(
   require match solution.recommended {
     some(best) => solution.has_workable(best.hole)
     none => every hole: Hole { not solution.has_workable(hole) }
+  }
+
+  require reload.is_load_of(problem, pallets)
+  require if remedy?.reload is some(best) {
+    solution.recommended is none and reload.works_after(problem, pallets, best.change, best.hole)
   }
 
   spec wrong = wrong_answers(printed, problem, pallets, solution, remedy)

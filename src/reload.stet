@@ -3,7 +3,7 @@
 import json { Json }
 import ./balance { Cargo, Pallet }
 import ./layout
-import ./slider { Problem }
+import ./slider { Problem, loads_in, some_hole_works, works_in }
 import ./truck { Hole, Inches, Loads }
 
 // Pallets are numbered from 1. Each is at least an inch long, so no more than this can fit.
@@ -56,6 +56,39 @@ pub data Remedy { reload: Reload, loads: Loads }
 // Takes the pallets that make up the problem's cargo. Returns none if a hole already works, or if
 // one change isn't enough.
 pub fn find(problem: Problem, pallets: [Pallet]) -> Remedy? {
+  proved require is_load_of(problem, pallets)
+  claim (result is none) == is_none_right(problem, pallets)
+
+  // If I make the reload, the pallets fit, and its hole is workable with just these loads.
+  claim if result is some(remedy) {
+    works_after(problem, pallets, remedy.reload.change, remedy.reload.hole)
+      and problem_after(problem, pallets, remedy.reload.change) is some(changed)
+      and remedy.loads == loads_in(changed, remedy.reload.hole)
+  }
+
+  // No change that would do is preferred to it.
+  claim if result is some(remedy) {
+    every other: Change {
+      if helps(problem, pallets, other) { not is_preferred(pallets, other, remedy.reload.change) }
+    }
+  }
+
+  // Whatever the order of preference says, no cargo is left behind that could have been carried.
+  claim if result?.reload.change is some(:take_off(_)) {
+    every other: Change {
+      if helps(problem, pallets, other) { other is :take_off(_) }
+    }
+  }
+
+  // Its hole is the nearest that works, and the front one wins a tie.
+  claim if result?.reload is some(reload) {
+    every hole: Hole {
+      if works_after(problem, pallets, reload.change, hole) {
+        (reload.hole - problem.hole).abs() + Int(hole < reload.hole) <= (hole - problem.hole).abs()
+      }
+    }
+  }
+
   if pallets.is_empty() or problem.has_workable_hole() { return none }
 
   change = try (shortest_move(problem, pallets)
@@ -63,11 +96,17 @@ pub fn find(problem: Problem, pallets: [Pallet]) -> Remedy? {
     else lightest_take_off(problem, pallets))
   best = slider.solve(reloaded(problem, pallets, change)).recommended
     else panic("a change is only chosen if a hole works after it")
+  prove problem_after(problem, pallets, change) == reloaded(problem, pallets, change)
+  prove works_in(reloaded(problem, pallets, change), best.hole)
   Remedy { reload: Reload { change, hole: best.hole }, loads: best.loads }
 }
 
 // Says whether the pallets fit after any reload that may be printed, and its hole is then workable.
 pub fn Reload.works(self, problem: Problem, pallets: [Pallet]) -> Bool {
+  proved require is_load_of(problem, pallets)
+  claim never panics
+  claim result == works_after(problem, pallets, @change, @hole)
+
   trailer_in = problem.rig.trailer.length_in
   fits = match @change {
     :move(number, to_in) => number <= pallets.size
@@ -83,9 +122,47 @@ pub fn Reload.works(self, problem: Problem, pallets: [Pallet]) -> Bool {
 
 // Each of these searches goes in the order that breaks ties, and keeps the first of its best.
 fn shortest_move(problem: Problem, pallets: [Pallet]) -> Change? {
+  proved require is_load_of(problem, pallets)
+  claim if result is some(change) { change is :move(_, _) and helps(problem, pallets, change) }
+  claim every other: Change {
+    if other is :move(_, _) { is_no_better(problem, pallets, other, result) }
+  }
+
   var best: Change? = none, shortest_in = Int.max_value()
   for at, pallet in pallets {
+    invariant if best is some(change) {
+      change is :move(number, _)
+        and number <= at
+        and helps(problem, pallets, change)
+        and cost(pallets, change) == shortest_in
+    } else {
+      shortest_in > 10_000
+    }
+
+    invariant every number: Number {
+      every place: Inches {
+        if number <= at { is_no_better(problem, pallets, :move(number, place), best) }
+      }
+    }
+
     for to_in, is_free in layout.free_places(pallets, at, problem.rig.trailer.length_in) {
+      invariant if best is some(change) {
+        change is :move(number, place)
+          and (number <= at or (number == at + 1 and place < to_in))
+          and helps(problem, pallets, change)
+          and cost(pallets, change) == shortest_in
+      } else {
+        shortest_in > 10_000
+      }
+
+      invariant every number: Number {
+        every place: Inches {
+          if number <= at or (number == at + 1 and place < to_in) {
+            is_no_better(problem, pallets, :move(number, place), best)
+          }
+        }
+      }
+
       distance_in = (to_in - pallet.center_in).abs()
       if not is_free or distance_in >= shortest_in { continue }
 
@@ -97,13 +174,57 @@ fn shortest_move(problem: Problem, pallets: [Pallet]) -> Change? {
     }
   }
 
+  prove every other: Change {
+    if other is :move(number, to_in) { is_no_better(problem, pallets, :move(number, to_in), best) }
+  }
+
   best
 }
 
 fn closest_swap(problem: Problem, pallets: [Pallet]) -> Change? {
+  proved require is_load_of(problem, pallets)
+  claim if result is some(change) { change is :swap(_, _) and helps(problem, pallets, change) }
+  claim every other: Change {
+    if other is :swap(_, _) { is_no_better(problem, pallets, other, result) }
+  }
+
   var best: Change? = none, closest_in = Int.max_value()
   for first in 0..pallets.size {
+    invariant if best is some(change) {
+      change is :swap(a, b)
+        and a < b
+        and a <= first
+        and helps(problem, pallets, change)
+        and cost(pallets, change) == closest_in
+    } else {
+      closest_in > 10_000
+    }
+
+    invariant every a: Number {
+      every b: Number {
+        if a < b and a <= first { is_no_better(problem, pallets, :swap(a, b), best) }
+      }
+    }
+
     for second in first + 1..pallets.size {
+      invariant if best is some(change) {
+        change is :swap(a, b)
+          and a < b
+          and (a <= first or (a == first + 1 and b <= second))
+          and helps(problem, pallets, change)
+          and cost(pallets, change) == closest_in
+      } else {
+        closest_in > 10_000
+      }
+
+      invariant every a: Number {
+        every b: Number {
+          if a < b and (a <= first or (a == first + 1 and b <= second)) {
+            is_no_better(problem, pallets, :swap(a, b), best)
+          }
+        }
+      }
+
       distance_in = (pallets[first].center_in - pallets[second].center_in).abs()
       change = Change.swap(first + 1, second + 1)
 
@@ -117,12 +238,42 @@ fn closest_swap(problem: Problem, pallets: [Pallet]) -> Change? {
     }
   }
 
+  prove every a: Number {
+    every b: Number { is_no_better(problem, pallets, :swap(a, b), best) }
+  } by {
+    swap_is_symmetric(problem, pallets, a, b)
+    prove is_no_better(problem, pallets, :swap(min(a, b), max(a, b)), best)
+  }
+
+  prove every other: Change {
+    if other is :swap(a, b) { is_no_better(problem, pallets, :swap(a, b), best) }
+  }
+
   best
 }
 
 fn lightest_take_off(problem: Problem, pallets: [Pallet]) -> Change? {
+  proved require is_load_of(problem, pallets)
+  claim if result is some(change) { change is :take_off(_) and helps(problem, pallets, change) }
+  claim every other: Change {
+    if other is :take_off(_) { is_no_better(problem, pallets, other, result) }
+  }
+
   var best: Change? = none, lightest_lb = Int.max_value()
   for at, pallet in pallets {
+    invariant if best is some(change) {
+      change is :take_off(number)
+        and number <= at
+        and helps(problem, pallets, change)
+        and cost(pallets, change) == lightest_lb
+    } else {
+      lightest_lb > 1_000_000_000
+    }
+
+    invariant every number: Number {
+      if number <= at { is_no_better(problem, pallets, :take_off(number), best) }
+    }
+
     change = Change.take_off(at + 1)
     if pallet.weight_lb < lightest_lb and reloaded(problem, pallets, change).has_workable_hole() {
       best = change
@@ -130,19 +281,119 @@ fn lightest_take_off(problem: Problem, pallets: [Pallet]) -> Change? {
     }
   }
 
+  prove every other: Change {
+    if other is :take_off(number) { is_no_better(problem, pallets, :take_off(number), best) }
+  }
+
   best
 }
 
 // Returns the problem with its cargo changed, without adding up all of the pallets again.
 fn reloaded(problem: Problem, pallets: [Pallet], change: Change) -> Problem {
+  proved require is_load_of(problem, pallets) and pallets_after(pallets, change) is not none
+  claim never panics
+  claim pallets_after(pallets, change) is some(changed) and carrying(problem, changed) == result
+
+  prove every at in 0..pallets.size { problem.cargo.could_include(pallets[at]) } by {
+    balance.includes_its_pallets(problem.cargo, pallets, at)
+  }
+
   cargo = match change {
     :move(number, to_in) => problem.cargo.with_moved(pallets[number - 1], to_in)
     :swap(first, second) => {
       (a, b) = (pallets[first - 1], pallets[second - 1])
-      problem.cargo.with_moved(a, b.center_in).with_moved(b, a.center_in)
+      halfway = problem.cargo.with_moved(a, b.center_in)
+      proof balance.includes_its_pallets(
+        halfway,
+        layout.with_center(pallets, first - 1, b.center_in),
+        second - 1,
+      )
+      halfway.with_moved(b, a.center_in)
     }
     :take_off(number) => problem.cargo.without(pallets[number - 1])
   }
 
   Problem { ..problem, cargo }
+}
+
+// The pallets fit, and they make up the problem's cargo. An exercise without lengths has none here.
+pub spec fn is_load_of(problem: Problem, pallets: [Pallet]) -> Bool {
+  opaque
+  pallets.is_empty()
+    or (pallets.size <= 10_000
+      and layout.fit(pallets, problem.rig.trailer.length_in)
+      and problem.cargo.is_total_of(pallets))
+}
+
+// It's none if the change names a pallet that isn't there, or the same one twice.
+spec fn pallets_after(pallets: [Pallet], change: Change) -> [Pallet]? {
+  match change {
+    :move(number, to_in) if number <= pallets.size => layout.with_center(pallets, number - 1, to_in)
+    :swap(a, b) if a != b and max(a, b) <= pallets.size => layout.swapped(pallets, a - 1, b - 1)
+    :take_off(number) if number <= pallets.size => pallets.without(number - 1)
+    else => none
+  }
+}
+
+// The same problem, with these pallets added up afresh as its cargo.
+spec fn carrying(problem: Problem, pallets: [Pallet]) -> Problem? {
+  if pallets.size > 10_000 { return none }
+  Problem { ..problem, cargo: try Cargo.of(pallets) }
+}
+
+// It's none unless the change can be made, and the pallets then fit.
+pub spec fn problem_after(problem: Problem, pallets: [Pallet], change: Change) -> Problem? {
+  opaque
+  changed = try pallets_after(pallets, change)
+  if layout.fit(changed, problem.rig.trailer.length_in) { carrying(problem, changed) } else { none }
+}
+
+pub spec fn works_after(problem: Problem, pallets: [Pallet], change: Change, hole: Hole) -> Bool {
+  problem_after(problem, pallets, change) is some(changed) and works_in(changed, hole)
+}
+
+pub spec fn helps(problem: Problem, pallets: [Pallet], change: Change) -> Bool {
+  problem_after(problem, pallets, change) is some(changed) and some_hole_works(changed)
+}
+
+// A hole already works, or no change does.
+pub spec fn is_none_right(problem: Problem, pallets: [Pallet]) -> Bool {
+  opaque
+  some_hole_works(problem) or every change: Change { not helps(problem, pallets, change) }
+}
+
+// Changes are compared by their kind, then their cost, and then their numbers.
+spec fn is_preferred(pallets: [Pallet], a: Change, b: Change) -> Bool {
+  rank(pallets, a) < rank(pallets, b)
+}
+
+spec fn rank(pallets: [Pallet], change: Change) -> (Int, Int, Int, Int) {
+  match change {
+    :move(number, to_in) => (1, cost(pallets, change), number, to_in)
+    :swap(a, b) => (2, cost(pallets, change), min(a, b), max(a, b))
+    :take_off(number) => (3, cost(pallets, change), number, 0)
+  }
+}
+
+// The distance that's moved, or the weight that's taken off.
+spec fn cost(pallets: [Pallet], change: Change) -> Int {
+  match change {
+    :move(number, to_in) if number <= pallets.size => (pallets[number - 1].center_in - to_in).abs()
+    :swap(a, b) if max(a, b) <= pallets.size =>
+      (pallets[a - 1].center_in - pallets[b - 1].center_in).abs()
+    :take_off(number) if number <= pallets.size => pallets[number - 1].weight_lb
+    else => 0
+  }
+}
+
+// A search that has found `best` has no need of `change`.
+spec fn is_no_better(problem: Problem, pallets: [Pallet], change: Change, best: Change?) -> Bool {
+  not helps(problem, pallets, change)
+    or (best is some(found) and not is_preferred(pallets, change, found))
+}
+
+proof fn swap_is_symmetric(problem: Problem, pallets: [Pallet], a: Number, b: Number) {
+  claim problem_after(problem, pallets, :swap(a, b)) == problem_after(problem, pallets, :swap(b, a))
+
+  prove pallets_after(pallets, :swap(a, b)) == pallets_after(pallets, :swap(b, a))
 }

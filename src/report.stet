@@ -23,6 +23,13 @@ pub fn answers(exercise: Exercise, solution: Solution) -> Text {
 
 // Returns the line that follows the recommendation. It's empty if there's nothing to reload.
 pub fn reload_advice(exercise: Exercise, solution: Solution, remedy: Remedy?) -> Text {
+  claim result.bytes
+    == if exercise.pallets.size > 0 and solution.recommended is none {
+      remedy_line(remedy)
+    } else {
+      []
+    }
+
   if exercise.pallets.is_empty() or solution.recommended is not none { return "" }
 
   found = remedy else return "  Reload: none, as one change isn't enough\n"
@@ -125,6 +132,8 @@ fn hole_or_none(answer: Hole?) -> Text {
 }
 
 fn reload_or_none(answer: Reload?) -> Text {
+  claim if answer is some(advice) { result.bytes == reload_words(advice) } else { result == "none" }
+
   Reload { change, hole } = answer else return "none"
   action = match change {
     :move(pallet, to_in) => "move pallet {pallet} to {to_in} in"
@@ -307,7 +316,23 @@ spec fn reload_line(printed: Reload??, remedy: Remedy?) -> [[u8]] {
   [line_of("reload", said, right)]
 }
 
+spec fn remedy_line(remedy: Remedy?) -> [u8] {
+  opaque
+  Remedy { reload: advice, loads } =
+    remedy else return "  Reload: none, as one change isn't enough\n"
+  "  Reload: ".bytes
+    + reload_words(advice)
+    + " (steer "
+    + decimal_with_commas(loads.steer_lb)
+    + ", drive "
+    + decimal_with_commas(loads.drive_lb)
+    + ", trailer "
+    + decimal_with_commas(loads.trailer_lb)
+    + ")\n"
+}
+
 spec fn reload_words(advice: Reload) -> [u8] {
+  opaque
   action: [u8] = match advice.change {
     :move(pallet, to_in) =>
       "move pallet ".bytes + signed_decimal(pallet) + " to " + signed_decimal(to_in) + " in"

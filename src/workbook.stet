@@ -5,16 +5,18 @@ import scan
 import ./balance { Cargo, Pallet }
 import ./layout
 import ./recheck { Printed }
+import ./reload
 import ./slider { Problem }
 import ./truck { Hole, Length, Limits, Rig }
 
-pub data Exercise {
-  name: Text,
-  problem: Problem,
-  // kept only if they have lengths, since only then can they be reloaded
-  pallets: List<Pallet> = [],
-  printed: Printed = Printed {},
+pub type Exercise {
+  pub name: Text,
+  pub readonly problem: Problem,
+  // These are kept only if they have lengths, since only then can they be reloaded.
+  pub readonly pallets: List<Pallet> = [],
+  pub printed: Printed = Printed {},
 }
+  claim reload.is_load_of(@problem, @pallets)
 
 pub data BadWorkbook { message: Text }
 
@@ -79,6 +81,16 @@ fn Workbook.exercise(self, entry: Entry) -> Exercise {
 
 // Returns all of the pallets if they have lengths and fit, or an empty list if none has a length.
 fn Entry.pallets_with_lengths(self, trailer_in: Length) -> List<Pallet> {
+  claim succeeds
+    == (not has_lengths(self)
+      or (@pallets.all(pallet => pallet.length_in is not none)
+        and layout.fit(@pallets, trailer_in)))
+  claim if succeeds {
+    result == if has_lengths(self) { @pallets } else { [] }
+  }
+
+  claim if succeeds { result.size <= 10_000 }
+
   with_length = @pallets.find_where(pallet => pallet.length_in is not none) else return []
   if @pallets.find_where(pallet => pallet.length_in is none) is some(without) {
     fail @mistake("pallet {with_length + 1} has a length, but pallet {without + 1} doesn't")
@@ -87,8 +99,11 @@ fn Entry.pallets_with_lengths(self, trailer_in: Length) -> List<Pallet> {
   match layout.misfit(@pallets, trailer_in) {
     some(:overhangs(pallet)) => fail @mistake("pallet {pallet} overhangs an end of the trailer")
     some(:overlap(first, second)) => fail @mistake("pallets {first} and {second} overlap")
-    none => @pallets
+    none => {}
   }
+
+  proof layout.few_fit(@pallets, trailer_in)
+  @pallets
 }
 
 fn Entry.mistake(self, reason: Str) -> BadWorkbook {
@@ -102,11 +117,12 @@ pub spec fn is_read_from(source: Str, exercises: [Exercise]) -> Bool {
     and every at, entry in workbook.exercises { is_as_written(workbook, entry, exercises[at]) }
 }
 
-// The levers need nothing of the pallets but their total weight and moment.
+// Without lengths, nothing is needed of the pallets but their total weight and moment.
 spec fn is_as_written(workbook: Workbook, entry: Entry, exercise: Exercise) -> Bool {
   problem = exercise.problem
   exercise.name == entry.name
     and exercise.printed == entry.printed
+    and exercise.pallets == (if has_lengths(entry) { entry.pallets } else { [] })
     and workbook.rigs.get(entry.rig) == problem.rig
     and workbook.limits.get(entry.limits) == problem.limits
     and problem.hole == entry.hole
@@ -120,4 +136,14 @@ spec fn is_usable(workbook: Workbook, entry: Entry) -> Bool {
     and entry.hole <= rig.trailer.slider.holes
     and (every pallet in entry.pallets { pallet.center_in <= rig.trailer.length_in })
     and entry.pallets.sum(pallet => pallet.weight_lb) <= 1_000_000_000
+    and if has_lengths(entry) {
+      (every pallet in entry.pallets { pallet.length_in is not none })
+        and layout.fit(entry.pallets, rig.trailer.length_in)
+    } else {
+      entry.printed.reload is none
+    }
+}
+
+spec fn has_lengths(entry: Entry) -> Bool {
+  any pallet in entry.pallets { pallet.length_in is not none }
 }
