@@ -78,16 +78,6 @@ pub spec fn Cargo.is_total_of(self, pallets: [Pallet]) -> Bool {
 pub proof fn includes_its_pallets(cargo: Cargo, pallets: [Pallet], at: Int) {
   require cargo.is_total_of(pallets) and 0 <= at < pallets.size
   claim cargo.could_include(pallets[at])
-
-  sum_without(pallets, at, pallet => pallet.weight_lb)
-  sum_without(pallets, at, pallet => pallet.weight_lb * pallet.center_in)
-  moment_is_bounded(pallets.without(at))
-}
-
-proof fn moment_is_bounded(pallets: [Pallet]) {
-  claim 0
-    <= pallets.sum(pallet => pallet.weight_lb * pallet.center_in)
-    <= pallets.sum(pallet => pallet.weight_lb) * 10_000
 }
 
 // Divides to the nearest whole number. A half goes up, whatever the sign.

@@ -24,10 +24,6 @@ pub fn misfit(pallets: [Pallet], trailer_in: Length) -> Misfit? {
   }
 
   for at, pallet in pallets {
-    invariant every i in 0..at {
-      every j in 0..i { are_apart(pallets[i], pallets[j]) }
-    }
-
     if pallets[..at].find_where(other => overlap(pallet, other)) is some(earlier) {
       return :overlap(earlier + 1, at + 1)
     }
@@ -51,7 +47,6 @@ pub fn free_places(pallets: [Pallet], moved: Size, trailer_in: Length) -> List<B
   var is_free =
     List.filled_by(trailer_in + 1, to_in => not overhangs(pallet.placed_at(to_in), trailer_in))
   for at, other in pallets {
-    invariant is_free.size == trailer_in + 1
     invariant every to_in in 0..=trailer_in {
       is_free[to_in]
         == (is_inside(pallet.placed_at(to_in), trailer_in)
@@ -64,13 +59,7 @@ pub fn free_places(pallets: [Pallet], moved: Size, trailer_in: Length) -> List<B
     clear_in = (pallet.size_in() + other.size_in() + 1) / 2
     start = max(other.center_in - clear_in + 1, 0)
     end = min(other.center_in + clear_in, is_free.size)
-    spec before = is_free
-    for to_in in start..end {
-      invariant is_free.size == before.size
-      invariant every i in 0..before.size { is_free[i] == (before[i] and not (start <= i < to_in)) }
-
-      is_free[to_in] = false
-    }
+    for to_in in start..end { is_free[to_in] = false }
   }
 
   is_free

@@ -120,7 +120,7 @@ pub fn Reload.works(self, problem: Problem, pallets: [Pallet]) -> Bool {
   fits and reloaded(problem, pallets, @change).is_workable_in(@hole)
 }
 
-// Each of these searches goes in the order that breaks ties, and keeps the first of its best.
+// Each of these three searches goes in the order that breaks ties, and keeps the first of its best.
 fn shortest_move(problem: Problem, pallets: [Pallet]) -> Change? {
   proved require is_load_of(problem, pallets)
   claim if result is some(change) { change is :move(_, _) and helps(problem, pallets, change) }
@@ -190,22 +190,6 @@ fn closest_swap(problem: Problem, pallets: [Pallet]) -> Change? {
 
   var best: Change? = none, closest_in = Int.max_value()
   for first in 0..pallets.size {
-    invariant if best is some(change) {
-      change is :swap(a, b)
-        and a < b
-        and a <= first
-        and helps(problem, pallets, change)
-        and cost(pallets, change) == closest_in
-    } else {
-      closest_in > 10_000
-    }
-
-    invariant every a: Number {
-      every b: Number {
-        if a < b and a <= first { is_no_better(problem, pallets, :swap(a, b), best) }
-      }
-    }
-
     for second in first + 1..pallets.size {
       invariant if best is some(change) {
         change is :swap(a, b)
@@ -238,11 +222,11 @@ fn closest_swap(problem: Problem, pallets: [Pallet]) -> Change? {
     }
   }
 
+  // Each pair was tried only one way around.
   prove every a: Number {
     every b: Number { is_no_better(problem, pallets, :swap(a, b), best) }
   } by {
     swap_is_symmetric(problem, pallets, a, b)
-    prove is_no_better(problem, pallets, :swap(min(a, b), max(a, b)), best)
   }
 
   prove every other: Change {

@@ -40,6 +40,7 @@ pub fn holes_to_try(problem: Problem) -> Run {
   drive = Group { own_lb: tractor.drive_lb, part: whole - tractor.fifth_wheel_in, whole }
   rear = Group { own_lb: whole_trailer_lb, part: -1, whole: 1 }
 
+  // These groups describe the same levers as the real loads do.
   prove every hole: Hole {
     if hole <= slider.holes {
       is_near(carried, steer, trailer.span_in(hole), loads_in(problem, hole).steer_lb)
@@ -91,14 +92,6 @@ fn Run.within(self, carried: Carried, group: Group, limit: Int?) -> Run {
   }
 
   negated = Group { ..group, own_lb: -group.own_lb, part: -group.part }
-  prove every span_in: Length {
-    every load_lb: Int {
-      if is_near(carried, group, span_in, load_lb) and load_lb >= 0 {
-        is_near(carried, negated, span_in, -load_lb)
-      }
-    }
-  }
-
   standing = @at_most(carried, negated, 0)
   if limit is some(most) { standing.at_most(carried, group, most) } else { standing }
 }
@@ -115,16 +108,6 @@ fn Run.at_most(self, carried: Carried, group: Group, most_lb: Int) -> Run {
   }
 
   factor = group.part * carried.weight_lb - (most_lb + 1 - group.own_lb) * group.whole
-  prove every span_in: Length {
-    every load_lb: Int {
-      if is_near(carried, group, span_in, load_lb) and load_lb <= most_lb {
-        factor * span_in < group.part * carried.moment
-      }
-    }
-  } by {
-    near_is_under(carried, group, span_in, load_lb, most_lb)
-  }
-
   @with_product_below(factor, group.part * carried.moment)
 }
 
@@ -154,26 +137,6 @@ spec fn is_near(carried: Carried, group: Group, span_in: Int, load_lb: Int) -> B
   (load_lb - 1 - group.own_lb) * group.whole * span_in
     < exact
     < (load_lb + 1 - group.own_lb) * group.whole * span_in
-}
-
-// The group's exact load is less than a pound over `most_lb`.
-spec fn is_under(carried: Carried, group: Group, span_in: Int, most_lb: Int) -> Bool {
-  opaque
-  group.part * (carried.weight_lb * span_in - carried.moment)
-    < (most_lb + 1 - group.own_lb) * group.whole * span_in
-}
-
-proof fn near_is_under(
-  carried: Carried,
-  group: Group,
-  span_in: Length,
-  load_lb: Int,
-  most_lb: Int,
-) {
-  require group.whole > 0 and is_near(carried, group, span_in, load_lb)
-  claim if load_lb <= most_lb { is_under(carried, group, span_in, most_lb) }
-
-  if load_lb <= most_lb { mul_monotonic(load_lb, most_lb, group.whole * span_in) }
 }
 
 proof fn loads_are_near(

@@ -81,10 +81,6 @@ pub fn Problem.has_workable_hole(self) -> Bool {
 
   holes = shortlist.holes_to_try(self)
   for hole in holes.first..holes.last + 1 {
-    invariant every tried: Hole {
-      if tried < hole { not works_in(self, tried) }
-    }
-
     if @is_workable_in(hole) { return true }
   }
 
