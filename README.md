@@ -1,7 +1,8 @@
 # Axle Weight Answer Key
 
 Rechecks a truck school's loading exercises. For each one, it gives the axle loads, the holes in which
-the sliding trailer axles are workable, and any printed answer that needs correcting.
+the sliding trailer axles are workable, how to reload if none is, and any printed answer that needs
+correcting.
 
 The school's older C module, in legacy/, still checks the limits. Its weight calculation, which put all
 cargo mid-trailer, is replaced by lever balances that follow each pallet.
@@ -51,13 +52,14 @@ A group of axles is measured at its middle, and the *span* runs from the kingpin
 | | `first_hole_in`, `spacing_in`, `holes` | the span in hole 1 (the front one), the distance between holes, and their number |
 | a set of limits | `steer_lb`, `drive_lb`, `trailer_lb`, `gross_lb`, `span_in` | the most that's allowed. One that's left out isn't checked. A `null` is refused, even in a set that no exercise uses |
 | an exercise | `name`, `rig`, `limits`, `hole` | its title, the names of its rig and limits, and the hole that the axles are in |
-| | `pallets` | each one's `weight_lb`, and its `center_in` from the nose |
-| | `printed` | the answers to recheck, if there are any. Each of those below may be left out, but only the last may be `null` |
+| | `pallets` | each one's `weight_lb`, its `center_in` from the nose, and perhaps its `length_in`, from 1 to 10,000 and never `null`. Give lengths to all of an exercise's pallets, or to none |
+| | `printed` | the answers to recheck, if there are any. Each of those below may be left out, but only the last two may be `null` |
 | `printed` | `steer_lb`, `drive_lb`, `trailer_lb` | right if within the allowance, and on the same side of the limit as the real load. If all three are printed, they also have to add up, as below |
 | | `gross_lb` | right only if exact |
 | | `legal` | whether the exercise's own hole is workable |
 | | `workable_holes` | a list of them all, in any order, or `[]` for none |
 | | `recommended_hole` | right if it's any workable hole. `null` means "none", which is right if no hole works |
+| | `reload` | see "Reloading", below |
 
 When all three axle loads are printed, each is first judged by itself. If the three, with those
 corrections made, add up to the truck's real total, the others stand. If not, each of the others that
@@ -66,12 +68,46 @@ cargo:
 
     Correct drive: printed 27,756, should be 27,757 (so that the loads add up)
 
+## Reloading
+A pallet that has a length fills the trailer's width, for half that length on each side of its center.
+So **enter two pallets abreast as one,** with their combined weight. Pallets *fit* if none overlaps
+another or overhangs an end of the trailer. Touching is fine. Pallets that don't fit are a mistake in the
+workbook. They're numbered from 1, as listed.
+
+When an exercise has lengths and no workable hole, the key gives one change after which the pallets fit
+and a hole is workable. It's the first of these kinds that can do it:
+1. **Move** one pallet's center to any whole inch, even past other pallets. The shortest move wins, then
+   the lowest number, then the place toward the front.
+2. **Swap** the centers of two pallets. The closest pair wins, then the lowest numbers.
+3. **Take off** one pallet. The lightest wins, then the lowest number.
+
+The line has the hole that would be recommended for the changed load, and the loads in it. The rest of
+the key is about the load as written. The example's third exercise gets:
+
+    Reload: move pallet 2 to 453 in and use hole 7 (steer 11,236, drive 23,397, trailer 33,967)
+
+If no change works, it says `Reload: none, as one change isn't enough`.
+
+An exercise with lengths may have a printed `reload`, in one of these forms:
+
+    {"move": 2, "to_in": 453, "hole": 7}
+    {"swap": [4, 1], "hole": 7}
+    {"take_off": 3, "hole": 7}
+    null
+
+A change is right if no hole works without it, the pallets fit after it, and its own hole is then
+workable. It needn't be the key's. `null` means "none", which is right if a hole already works or no
+change does. A pallet, place or hole that the truck doesn't have is corrected. Any other form, a pallet
+or hole 0, a negative place, a number over 10,000, or a `reload` in an exercise without lengths is a
+mistake in the workbook.
+
 ## What's proved, and what isn't
 **Proved,** for every workbook:
 - Each exercise is worked from the rig, limits, hole, pallets and printed answers that the workbook
   gives it. Once the JSON is decoded, a workbook is refused exactly when an exercise names a rig, limits
-  or a hole that isn't there, has a pallet behind the trailer, or has over a billion pounds of cargo.
-  A workbook that's refused gets no key, and the exit code is 2.
+  or a hole that isn't there, has a pallet behind the trailer, has over a billion pounds of cargo, has
+  lengths on only some pallets, has pallets with lengths that don't fit, or has a printed reload and no
+  lengths. A workbook that's refused gets no key, and the exit code is 2.
 - In every hole, the new axle loads add up to the total weight, in whole pounds.
 - Each is less than a pound from the exact lever balance, and working it out can't overflow. It's
   rounded by the rule in NOTES.md, which leaves just one answer.
@@ -87,7 +123,15 @@ one would stop the program with exit code 101, perhaps partway through the key.
 - The holes that are found workable are exactly those that are, and one is recommended whenever there
   is one. It passes every supplied limit and doesn't tip, going by its loads in whole pounds. No
   workable hole is nearer, and the front one wins a tie.
-- A printed answer is marked for correction exactly when it isn't right by the rules above.
+- Once the key's reload is made, the pallets fit, and its hole is workable with just the loads shown.
+  That hole is the nearest workable one, and the front one wins a tie. The search has a limit check of
+  its own, for speed, which is proved to agree with the C module's.
+- No change that works comes before the key's in the order above. So a pallet is never taken off when a
+  move or swap would do. The key says that one change isn't enough only when that's so.
+- The "Reload" line is there just when an exercise has lengths and no workable hole. It comes straight
+  after the exercise's other answers, and has that change, hole and loads in the words above.
+- A printed answer, including a reload, is marked for correction exactly when it isn't right by the rules
+  above.
 - Once the marked loads are corrected, three printed axle loads add up to the truck's total weight. A
   printed load that equals the key's is never marked.
 - With the key's values in place of all the marked answers, a second run marks nothing.
@@ -105,9 +149,15 @@ one would stop the program with exit code 101, perhaps partway through the key.
 - How the JSON is decoded, such as that an unknown or repeated field is refused and that no printed
   answer or limit is dropped. The proofs begin with the decoded values.
 - The messages about mistakes in a workbook or a command line.
-- The text above an exercise's corrections: its loads, verdict, list of workable holes and advice, and
-  what `--holes` and `--compare` add. The proofs stop at the values that this text is made from.
+- That the search for a reload can't overflow, which would stop the program with exit code 101. It's
+  tried on the longest trailer and the heaviest weights.
+- The rest of the text above an exercise's corrections: its loads, verdict, list of workable holes and advice,
+  and what `--holes` and `--compare` add. The proofs stop at the values that this text is made from.
 
 The built program is also compared with a model in exact fractions, on 1,300 random exercises. That
-covers the figures in that text, every correction, the count and the exit code, and that nothing is left
+covers the figures in that text, every correction but a reload's, the count and the exit code, and that nothing is left
 to correct once the corrections are made.
+
+Reloads and their corrections are compared with a model that tries every change in every hole, on 4,000
+random exercises. A thousand ordinary exercises that need reloading have to take under 10 seconds, and
+take about half of one.

@@ -33,8 +33,8 @@
     {
       "name": "3. Machinery at the doors", "rig": "53-foot van", "limits": "short span", "hole": 3,
       "pallets": [
-        { "weight_lb": 12000, "center_in": 120 },
-        { "weight_lb": 24000, "center_in": 500 }
+        { "weight_lb": 12000, "center_in": 120, "length_in": 96 },
+        { "weight_lb": 24000, "center_in": 500, "length_in": 120 }
       ],
       "printed": { "workable_holes": [], "legal": false }
     }

@@ -13,6 +13,7 @@ expect_exit() {
 
 expect_exit 1 "$PROGRAM" book.json
 grep -qF 'Correct drive: printed 28,110, should be 35,377' out
+grep -qF 'Reload: move pallet 2 to 453 in and use hole 7' out
 grep -qF '3 exercises, 2 printed answers to correct.' out
 
 # Once those corrections are made, nothing is left to correct.
