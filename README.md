@@ -151,12 +151,13 @@ one would stop the program with exit code 101, perhaps partway through the key.
 - The messages about mistakes in a workbook or a command line.
 - That the search for a reload can't overflow, which would stop the program with exit code 101. It's
   tried on the longest trailer and the heaviest weights.
-- The rest of the text above an exercise's corrections: its loads, verdict, list of workable holes and advice,
-  and what `--holes` and `--compare` add. The proofs stop at the values that this text is made from.
+- The rest of the text above an exercise's corrections: its loads, verdict, list of workable holes and
+  advice, and what `--holes` and `--compare` add. The proofs stop at the values that this text is made
+  from.
 
 The built program is also compared with a model in exact fractions, on 1,300 random exercises. That
-covers the figures in that text, every correction but a reload's, the count and the exit code, and that nothing is left
-to correct once the corrections are made.
+covers the figures in that text, every correction but a reload's, the count and the exit code, and
+that nothing is left to correct once the corrections are made.
 
 Reloads and their corrections are compared with a model that tries every change in every hole, on 4,000
 random exercises. A thousand ordinary exercises that need reloading have to take under 10 seconds, and
