@@ -97,9 +97,9 @@ An exercise with lengths may have a printed `reload`, in one of these forms:
 
 A change is right if no hole works without it, the pallets fit after it, and its own hole is then
 workable. It needn't be the key's. `null` means "none", which is right if a hole already works or no
-change does. A pallet, place or hole that the truck doesn't have is corrected. Any other form, a pallet
-or hole 0, a negative place, a number over 10,000, or a `reload` in an exercise without lengths is a
-mistake in the workbook.
+change does. A pallet, place or hole that the truck doesn't have is corrected, and so is a swap of a
+pallet with itself. Any other form, a pallet or hole 0, a negative place or a number over 10,000 is a
+mistake in the workbook. So is any `reload`, even `null`, in an exercise with no lengths or no pallets.
 
 ## What's proved, and what isn't
 **Proved,** for every workbook:
