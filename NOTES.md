@@ -1,13 +1,15 @@
 # Notes
 
 ## Open questions
-1. Is a printed swap of a pallet with itself, such as `[2, 2]`, a mistake in the workbook? It has the
-   form of a swap, so for now it's corrected like any other change that doesn't help.
-2. May an exercise with no pallets have a printed `reload`? It has no lengths, so for now that's a
-   mistake in the workbook, even if it's `null`.
+1. Should the three axle weights on the scale's line add up to its gross? The ticket doesn't say, and
+   if each went to its own nearest 20 lb, they'd miss the gross by 20 lb in about a third of exercises.
+   Rule 1 says that axle loads always add up, so for now they do. In just those exercises, one group
+   takes the step on its other side, even if it's halfway and that's the lower step. So loads of
+   11,341, 25,290 and 26,030 show as 11,340, 25,300 and 26,020, with a gross of 62,660.
 
 ## Rules that must always hold
-1. The axle loads add up to the total weight, in whole pounds.
+1. The axle loads add up to the total weight, in whole pounds. On the scale's line, they add up to that
+   line's gross.
 2. Each axle load is what the lever balances give for the pallets where they stand, to within a pound.
 3. A recommended hole passes every limit that I supplied, and never tips the trailer or lifts an axle.
 4. Every hole that works is listed, so I'm told that none works only when that's so.
@@ -21,11 +23,15 @@
 11. I'm never told to take a pallet off when a move or swap would do, or that one change isn't enough
     when it is.
 12. A wrong printed reload is always corrected, and a right one never is.
+13. Every weight on the scale's line is a multiple of 20 lb, and less than 20 lb from the key's own.
+14. `--scale` changes no other line of the key, and never the exit code.
 
 ## Other rules
 - A value right at its limit passes.
 - The load on the kingpin and the load on the steer axle are rounded to the nearest pound, with a half
   going up. The drive and trailer axles take what's left.
+- On the scale's line, if two groups are equally far past a step and only one can go up, it's the one
+  toward the front.
 - Cargo is centered when its center of weight is halfway along the trailer, however the pallets are
   spread.
 - A negative load is shown as it is. It's the weight that it would take to hold that group down.
