@@ -16,7 +16,7 @@ pub fn answers(exercise: Exercise, solution: Solution) -> Text {
   printf.replace_control_chars(exercise.name)
     + "\n"
     + "  In hole {given.hole}: {verdict(given)}\n"
-    + indented(scale_ticket(given, exercise.problem.limits))
+    + indented(load_table(given, exercise.problem.limits))
     + "  Workable holes: {hole_list(solution.workable_holes())}\n"
     + "  Recommended: {advice(solution)}\n"
 }
@@ -153,19 +153,19 @@ fn verdict(setting: Setting) -> Str {
   }
 }
 
-fn scale_ticket(setting: Setting, limits: Limits) -> Text {
+fn load_table(setting: Setting, limits: Limits) -> Text {
   Setting { loads, excess, .. } = setting
   rows = [
-    ticket_row("steer", loads.steer_lb, "lb", limits.steer_lb, excess.steer_lb),
-    ticket_row("drive", loads.drive_lb, "lb", limits.drive_lb, excess.drive_lb),
-    ticket_row("trailer", loads.trailer_lb, "lb", limits.trailer_lb, excess.trailer_lb),
-    ticket_row("gross", loads.gross_lb(), "lb", limits.gross_lb, excess.gross_lb),
-    ticket_row("span", setting.span_in, "in", limits.span_in, excess.span_in),
+    load_row("steer", loads.steer_lb, "lb", limits.steer_lb, excess.steer_lb),
+    load_row("drive", loads.drive_lb, "lb", limits.drive_lb, excess.drive_lb),
+    load_row("trailer", loads.trailer_lb, "lb", limits.trailer_lb, excess.trailer_lb),
+    load_row("gross", loads.gross_lb(), "lb", limits.gross_lb, excess.gross_lb),
+    load_row("span", setting.span_in, "in", limits.span_in, excess.span_in),
   ]
   unicode.format_table(rows, [:left, :right])
 }
 
-fn ticket_row(label: Str, value: Int, unit: Str, limit: Int?, excess: Int) -> List<Text> {
+fn load_row(label: Str, value: Int, unit: Str, limit: Int?, excess: Int) -> List<Text> {
   var row: List<Text> = [label, "{value.with_commas()} {unit}"]
   if limit is some(most) { row.push("limit {most.with_commas()}") }
   if excess > 0 { row.push("over by {excess.with_commas()}") }
