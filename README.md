@@ -27,9 +27,10 @@ That prints three exercises, and this is the second:
       Correct drive: printed 28,110, should be 35,377 (it took the cargo to be mid-trailer)
       Correct legal: printed yes, should be no
 
-`--holes` adds the loads in every hole, and `--compare` adds the old calculation's loads. The exit code
-is 0 if nothing needs correcting, 1 if something does, 2 if the workbook or the command line can't be
-used, 3 if output was lost, and 101 if the C module gave a wrong answer.
+`--holes` adds the loads in every hole, `--compare` adds the old calculation's loads, and `--scale` adds
+the weights as a truck scale prints them. The exit code is 0 if nothing needs correcting, 1 if something
+does, 2 if the workbook or the command line can't be used, 3 if output was lost, and 101 if the C module
+gave a wrong answer.
 
 A hole is *workable* if it meets every supplied limit, and the truck doesn't *tip*: no axle group lifts,
 and the trailer doesn't pull up on the fifth wheel. Limits are compared with the whole-pound loads that
@@ -100,6 +101,19 @@ workable. It needn't be the key's. `null` means "none", which is right if a hole
 change does. A pallet, place or hole that the truck doesn't have is corrected, and so is a swap of a
 pallet with itself. Any other form, a pallet or hole 0, a negative place or a number over 10,000 is a
 mistake in the workbook. So is any `reload`, even `null`, in an exercise with no lengths or no pallets.
+
+## On the scale
+A truck scale reads in steps of 20 lb. `--scale` gives each exercise one more line, for its own hole and
+the load as written. It follows "Recommended" and any "Reload" line. The example's second exercise gets:
+
+    On the scale: steer 11,900, drive 35,380, trailer 25,320, gross 72,600
+
+The gross is the truck's weight to the nearest 20 lb. Each axle group's weight is the step nearest the
+key's load, so long as the three then add up to that gross. If they don't, the group that's nearest
+halfway takes the step on its other side. A half goes to the higher step, even for a negative load.
+
+Limits, holes, reloads and printed answers are still judged in whole pounds. So a drive load of 34,004 is
+over a limit of 34,000, whatever the scale shows.
 
 ## What's proved, and what isn't
 **Proved,** for every workbook:

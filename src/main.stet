@@ -1,4 +1,4 @@
-// axle-key [--holes] [--compare] WORKBOOK
+// axle-key [--holes] [--compare] [--scale] WORKBOOK
 //
 // Prints the answer key to a workbook of loading exercises. It exits with 1 if a printed answer
 // needs correcting, with 2 if it can't use the workbook, and with 3 if output was lost.
@@ -19,6 +19,7 @@ data Options {
   workbook: cli.File,  // a JSON file of rigs, limits and exercises
   holes: Bool,         // also show the loads in every hole
   compare: Bool,       // also show the loads that the old mid-trailer calculation gives
+  scale: Bool,         // also show the weights as a truck scale prints them, in steps of 20 lb
 }
 
 Options is cli.Cli { workbook as "WORKBOOK" }
@@ -52,6 +53,7 @@ fn page_for(exercise: Exercise, options: Options) -> Page {
 
   var text = report.answers(exercise, solution) + report.reload_advice(exercise, solution, remedy)
   spec beginning = text.bytes
+  if options.scale { text += report.scale_ticket(solution.given.loads) }
   if options.compare { text += report.old_answer(old_loads) }
   if options.holes { text += report.hole_table(solution) }
   ending = corrections.join("") + "\n"

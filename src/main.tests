@@ -30,12 +30,15 @@ fn run_on_example_van(
   exercises: [Text],
   fifth_wheel_in: Int = 12,
   options: Str = "",
+  spacing_in: Int = 6,
+  holes: Int = 15,
 ) -> CommandResult {
   book = [
     `{"rigs": {"van": {"tractor": {"steer_lb": 10400, "drive_lb": 8200, "wheelbase_in": 230,`,
     `"fifth_wheel_in": ` + "{fifth_wheel_in}" + `},`,
     `"trailer": {"length_in": 636, "kingpin_in": 36, "body_lb": 10500, "body_center_in": 310,`,
-    `"slider": {"weight_lb": 3500, "first_hole_in": 420, "spacing_in": 6, "holes": 15}}}},`,
+    `"slider": {"weight_lb": 3500, "first_hole_in": 420,`,
+    `"spacing_in": ` + "{spacing_in}" + `, "holes": ` + "{holes}" + `}}}},`,
     `"limits": {"highway": {"steer_lb": 12000, "drive_lb": 34000, "trailer_lb": 34000,`,
     `"gross_lb": 80000}, "short span": {"steer_lb": 12000, "drive_lb": 34000,`,
     `"trailer_lb": 34000, "span_in": 456}}, "exercises": [` + exercises.join(",") + `]}`,
@@ -450,4 +453,87 @@ test "a reload's correction comes last, and may be to none" with scenarios {
       "recommended hole: printed 1, should be none",
       "reload: printed take off pallet 1 and use hole 11, should be none",
     ]
+}
+
+test "the scale's line comes between the recommendation and the corrections" with scenarios {
+  key = """
+    A
+      In hole 11: over a limit
+        steer    11,896 lb  limit 12,000
+        drive    35,377 lb  limit 34,000  over by 1,377
+        trailer  25,327 lb  limit 34,000
+        gross    72,600 lb  limit 80,000
+        span        480 in
+      Workable holes: 1 to 6
+      Recommended: slide the axles forward to hole 6 (steer 11,820, drive 33,998, trailer 26,782)
+      On the scale: steer 11,900, drive 35,380, trailer 25,320, gross 72,600
+      Correct drive: printed 28,110, should be 35,377 (it took the cargo to be mid-trailer)
+      Correct legal: printed yes, should be no
+
+    1 exercise, 2 printed answers to correct. The rounding allowance is 1 lb on each axle group.
+
+    """
+  entry = paper(`{"drive_lb": 28110, "gross_lb": 72600, "legal": true}`)
+  expect run_on_example_van([entry], options: "--scale")
+    == CommandResult { exit_code: 1, stdout: key }
+}
+
+test "the scale's line follows the reload, and comes before what other options add" with scenarios {
+  ending = """
+      Recommended: none, as sliding the axles isn't enough
+      Reload: move pallet 2 to 453 in and use hole 3 (steer 11,236, drive 23,397, trailer 33,967)
+      On the scale: steer 11,040, drive 19,760, trailer 37,800, gross 68,600
+      Old calculation: steer 11,274, drive 24,079, trailer 33,247
+      In every hole:
+        hole  span   steer   drive  trailer
+           1   420  10,960  18,376   39,264  over a limit
+           2   438  11,037  19,768   37,795  over a limit
+           3   456  11,107  21,052   36,441  over a limit
+      Correct reload: printed none, should be move pallet 2 to 453 in and use hole 3
+
+    1 exercise, 1 printed answer to correct. The rounding allowance is 1 lb on each axle group.
+
+    """
+  entry = loaded("highway", 2, [(12_000, 120, 96), (24_000, 500, 120)], printed_reload("null"))
+  run = run_on_example_van([entry], options: "--holes --scale --compare", spacing_in: 18, holes: 3)
+  expect run.exit_code == 1 and run.stdout.ends_with(ending)
+}
+
+test "each exercise gets a scale's line, and the key is otherwise the same" with scenarios {
+  exercises = [
+    exercise("highway", 11, 30_054, 300),  // The drive load is halfway.
+    exercise("highway", 11, 30_010, 300),  // The gross is halfway.
+    loaded("highway", 3, []),
+    exercise("highway", 1, 40_000, 630),
+    exercise("highway", 1, 29_701, 630),   // The drive load is -3 lb.
+    exercise("highway", 11, 30_029, 300),  // The nearest steps would add up to 62,640.
+  ]
+  run = run_on_example_van(exercises, options: "--scale")
+  expect run.stdout.lines().filter_map(line => line.strip_prefix("  On the scale: ")) == [
+    "steer 11,340, drive 25,300, trailer 26,020, gross 62,660",
+    "steer 11,340, drive 25,280, trailer 26,000, gross 62,620",
+    "steer 10,600, drive 11,840, trailer 10,160, gross 32,600",
+    "steer 9,720, drive -4,040, trailer 66,920, gross 72,600",
+    "steer 9,940, drive 0, trailer 52,360, gross 62,300",
+    "steer 11,340, drive 25,280, trailer 26,000, gross 62,620",
+  ]
+
+  plain = run_on_example_van(exercises)
+  expect run.exit_code == 0 and plain.exit_code == 0
+  expect plain.stdout.lines()
+    == run.stdout.lines().filter(line => not line.starts_with("  On the scale: "))
+}
+
+test "limits and printed answers are judged in whole pounds, whatever the scale shows"
+    with scenarios {
+  printed = `, "printed": {"drive_lb": 34000, "legal": true}`
+  run = run_on_example_van([exercise("highway", 11, 40_840, 249, printed)], options: "--scale")
+  expect run.stdout.contains("drive    34,004 lb  limit 34,000  over by 4\n")
+  expect run.stdout.contains("scale: steer 11,820, drive 34,000, trailer 27,620, gross 73,440\n")
+  expect corrections_in(run)
+    == ["drive: printed 34,000, should be 34,004", "legal: printed yes, should be no"]
+}
+
+test "--help lists --scale" with scenarios {
+  with_workbook([], () => { expect run_command("--help").stdout.contains("\n  --scale ") })
 }

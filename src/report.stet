@@ -6,6 +6,7 @@ import ./balance { rounding_allowance_lb }
 import ./old_module
 import ./recheck { Printed }
 import ./reload { Reload, Remedy }
+import ./scale
 import ./slider { Problem, Setting, Solution }
 import ./truck { Hole, Length, Limits, Load, Loads }
 import ./workbook { Exercise }
@@ -34,6 +35,12 @@ pub fn reload_advice(exercise: Exercise, solution: Solution, remedy: Remedy?) ->
 
   found = remedy else return "  Reload: none, as one change isn't enough\n"
   "  Reload: {reload_or_none(found.reload)} ({load_list(found.loads)})\n"
+}
+
+// Returns the line that shows these loads as a truck scale would.
+pub fn scale_ticket(loads: Loads) -> Text {
+  shown = scale.reading(loads)
+  "  On the scale: {load_list(shown)}, gross {shown.gross_lb().with_commas()}\n"
 }
 
 // Returns a table of the loads in every hole.
