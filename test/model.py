@@ -1,8 +1,10 @@
 #!/usr/bin/env python3
 # Compares the built program, $PROGRAM, with a plain model in exact fractions, on random workbooks,
 # first without printed answers, then with some, and then with those corrected.
+# Each workbook is also run with --scale.
 # Then it runs the largest trailer, and far more exercises and pallets than a school would have.
 import collections
+import itertools
 import json
 import math
 import os
@@ -12,6 +14,9 @@ import subprocess
 from fractions import Fraction
 
 GROUPS = ["steer_lb", "drive_lb", "trailer_lb"]
+
+# How often the three nearest 20 lb steps would miss the scale's gross, by each amount.
+missed_by = collections.Counter()
 
 
 def run(rigs, limits, exercises, to_correct=0):
@@ -24,7 +29,34 @@ def run(rigs, limits, exercises, to_correct=0):
     assert len(answers) == len(exercises)
     counted = rf"{len(exercises)} exercises? {to_correct} printed answers? to correct"
     assert re.match(counted, summary), summary
+
+    scaled = subprocess.run(command + ["--scale"], stdout=subprocess.PIPE, text=True)
+    assert scaled.returncode == key.returncode, scaled.returncode
+    *pages, last = key.stdout.split("\n\n")
+    for page, wanted in zip(scaled.stdout.split("\n\n"), [*map(with_scale, pages), last], strict=True):
+        assert page == wanted, f"{page}\nshould be\n{wanted}"
     return answers
+
+
+def nearest_step(weight):
+    return 20 * math.floor(Fraction(weight, 20) + Fraction(1, 2))
+
+
+def on_the_scale(loads):
+    """Tries every ticket nearby that adds up. The closest wins, then the heaviest in front."""
+    near = ([nearest_step(load) + change for change in (20, 0, -20)] for load in loads)
+    gross = nearest_step(sum(loads))
+    tickets = [ticket for ticket in itertools.product(*near) if sum(ticket) == gross]
+    best = min(tickets, key=lambda ticket: sum(abs(a - b) for a, b in zip(ticket, loads)))
+    missed_by[sum(map(nearest_step, loads)) - gross] += 1
+    return [*best, gross]
+
+
+def with_scale(page):
+    """Adds the scale's line to an exercise's part of the key, going by the loads that it shows."""
+    loads = [int(line.split()[1].replace(",", "")) for line in page.split("\n")[2:5]]
+    line = "  On the scale: steer {:,}, drive {:,}, trailer {:,}, gross {:,}\n"
+    return page.replace("  Old calculation", line.format(*on_the_scale(loads)) + "  Old calculation")
 
 
 def exact_loads(rig, pallets, span):
@@ -193,6 +225,7 @@ solved = [check(answer, rigs[exercise["rig"]], limits[exercise["limits"]], exerc
           for answer, exercise in zip(answers, exercises)]
 counts = [len(right["workable_holes"]) for right, _ in solved]
 assert 100 < counts[:1000].count(0) < 900, "the cases should have both outcomes"
+assert min(missed_by[-20], missed_by[0], missed_by[20]) > 100, "steps should miss the gross both ways"
 
 # Printed answers add their corrections to the key, and change nothing else in it.
 with_printed, corrected, expected, seen = [], [], [], collections.Counter()
