@@ -144,6 +144,12 @@ one would stop the program with exit code 101, perhaps partway through the key.
   move or swap would do. The key says that one change isn't enough only when that's so.
 - The "Reload" line is there just when an exercise has lengths and no workable hole. It comes straight
   after the exercise's other answers, and has that change, hole and loads in the words above.
+- Every weight on the scale's line is a multiple of 20 lb, and less than 20 lb from the key's own. Its
+  gross is the truck's weight to the nearest 20 lb, and its three axle weights add up to that. Each is its
+  own nearest step whenever those add up, and no three steps that add up are closer in total. Of two
+  that are equally close, the line has the one that's heavier toward the front.
+- `--scale` adds just that line, for the exercise's own hole, in the words and the place given above. It
+  changes no other line of the key, nor the exit code unless output is lost.
 - A printed answer, including a reload, is marked for correction exactly when it isn't right by the rules
   above.
 - Once the marked loads are corrected, three printed axle loads add up to the truck's total weight. A
@@ -171,7 +177,8 @@ one would stop the program with exit code 101, perhaps partway through the key.
 
 The built program is also compared with a model in exact fractions, on 1,300 random exercises. That
 covers the figures in that text, every correction but a reload's, the count and the exit code, and
-that nothing is left to correct once the corrections are made.
+that nothing is left to correct once the corrections are made. Each of its workbooks is run again with
+`--scale`, and the whole key is compared.
 
 Reloads and their corrections are compared with a model that tries every change in every hole, on 4,000
 random exercises. A thousand ordinary exercises that need reloading have to take under 10 seconds, and

@@ -31,7 +31,8 @@ fn page_for(exercise: Exercise, options: Options) -> Page {
   claim result.to_correct
     == recheck.wrong_count(exercise.problem, exercise.pallets, exercise.printed)
 
-  // The page begins with this exercise's answers, and ends with its corrections and a blank line.
+  // The page has this exercise's answers, what each option adds, its corrections and a blank line.
+  // So no option changes any other line.
   claim any slider.solve(problem) returned solution {
     any reload.find(reloaded, pallets) returned remedy {
       any old_module.old_loads(rig, cargo, span_in) returned old_loads {
@@ -39,7 +40,7 @@ fn page_for(exercise: Exercise, options: Options) -> Page {
           and reloaded == problem
           and pallets == exercise.pallets
           and (rig, cargo, span_in) == (problem.rig, problem.cargo, solution.given.span_in)
-          and is_page(result.text, exercise, solution, remedy, old_loads)
+          and is_page(result.text, exercise, options, solution, remedy, old_loads)
       }
     }
   }
@@ -52,7 +53,6 @@ fn page_for(exercise: Exercise, options: Options) -> Page {
   corrections = report.corrections(wrong, solution, remedy, problem.limits, old_loads)
 
   var text = report.answers(exercise, solution) + report.reload_advice(exercise, solution, remedy)
-  spec beginning = text.bytes
   if options.scale { text += report.scale_ticket(solution.given.loads) }
   if options.compare { text += report.old_answer(old_loads) }
   if options.holes { text += report.hole_table(solution) }
@@ -65,21 +65,16 @@ fn page_for(exercise: Exercise, options: Options) -> Page {
   // No other claim needs this step. It shows that every solution meets the lemma's conditions.
   proof recheck.corrections_settle(exercise.printed, problem, exercise.pallets, solution, remedy)
 
-  // Whatever the options add goes between the answers and the corrections.
   prove ending.bytes
     == report.correction_lines(wrong, solution, remedy, problem.limits, old_loads).join("") + "\n"
-  prove beginning
-    == report.answers(exercise, solution).bytes + report.reload_advice(exercise, solution, remedy)
-  prove text.bytes.starts_with(beginning)
-  prove (text.bytes + ending.bytes).starts_with(beginning)
-  prove (text.bytes + ending.bytes).ends_with(ending)
-  prove is_page(text.bytes + ending.bytes, exercise, solution, remedy, old_loads)
+  prove is_page(text.bytes + ending.bytes, exercise, options, solution, remedy, old_loads)
   Page { text: text + ending, to_correct: corrections.size }
 }
 
 spec fn is_page(
   text: [u8],
   exercise: Exercise,
+  options: Options,
   solution: Solution,
   remedy: Remedy?,
   old_loads: Loads,
@@ -87,12 +82,18 @@ spec fn is_page(
   opaque
   problem = exercise.problem
   wrong = recheck.wrong_answers(exercise.printed, problem, exercise.pallets, solution, remedy)
-  text.starts_with(
-    report.answers(exercise, solution).bytes + report.reload_advice(exercise, solution, remedy)
-  )
-    and text.ends_with(
-      report.correction_lines(wrong, solution, remedy, problem.limits, old_loads).join("") + "\n"
-    )
+  text
+    == report.answers(exercise, solution).bytes
+      + report.reload_advice(exercise, solution, remedy)
+      + added_if(options.scale, report.scale_line(solution.given.loads))
+      + added_if(options.compare, report.old_answer(old_loads))
+      + added_if(options.holes, report.hole_table(solution))
+      + report.correction_lines(wrong, solution, remedy, problem.limits, old_loads).join("")
+      + "\n"
+}
+
+spec fn added_if(is_asked_for: Bool, lines: [u8]) -> [u8] {
+  if is_asked_for { lines } else { [] }
 }
 
 // Returns the number of printed answers that need correcting.

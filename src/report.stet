@@ -39,6 +39,8 @@ pub fn reload_advice(exercise: Exercise, solution: Solution, remedy: Remedy?) ->
 
 // Returns the line that shows these loads as a truck scale would.
 pub fn scale_ticket(loads: Loads) -> Text {
+  claim result.bytes == scale_line(loads)
+
   shown = scale.reading(loads)
   "  On the scale: {load_list(shown)}, gross {shown.gross_lb().with_commas()}\n"
 }
@@ -336,6 +338,20 @@ spec fn remedy_line(remedy: Remedy?) -> [u8] {
     + ", trailer "
     + decimal_with_commas(loads.trailer_lb)
     + ")\n"
+}
+
+pub spec fn scale_line(loads: Loads) -> [u8] {
+  opaque
+  shown = scale.reading(loads)
+  "  On the scale: steer ".bytes
+    + decimal_with_commas(shown.steer_lb)
+    + ", drive "
+    + decimal_with_commas(shown.drive_lb)
+    + ", trailer "
+    + decimal_with_commas(shown.trailer_lb)
+    + ", gross "
+    + decimal_with_commas(scale.nearest_step(loads.steer_lb + loads.drive_lb + loads.trailer_lb))
+    + "\n"
 }
 
 spec fn reload_words(advice: Reload) -> [u8] {
