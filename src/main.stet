@@ -102,6 +102,7 @@ fn print_key(exercises: [Exercise], options: Options) -> Size {
 
   // It prints each exercise's page, in order, then the count, and nothing else.
   claim before page_for(exercise, _) { exercises.get(page_for.calls.size) == exercise }
+  claim before page_for(_, passed) { passed.scale == options.scale }
   claim if succeeds { page_for.calls.size == exercises.size }
   claim if succeeds {
     io.printed() == text_of(page_for.calls) + report.summary(exercises.size, result)
@@ -140,6 +141,10 @@ fn main() -> u8 {
           and workbook.is_read_from(source, exercises)
       }
     }
+  }
+
+  claim before print_key(_, passed) {
+    any cli.read<Options>(_, _, _, _, _) returned options { passed.scale == options.scale }
   }
 
   claim print_key.calls.size <= 1
