@@ -109,22 +109,28 @@ the load as written. It follows "Recommended" and any "Reload" line. The example
     On the scale: steer 11,900, drive 35,380, trailer 25,320, gross 72,600
 
 The gross is the truck's weight to the nearest 20 lb. Each axle group's weight is the step nearest the
-key's load, so long as the three then add up to that gross. If they don't, the group that's nearest
-halfway takes the step on its other side. A half goes to the higher step, even for a negative load.
+key's load, and a half goes to the higher step, even for a negative load. But if the three then don't add
+up to that gross, the group that's nearest halfway takes the step on its other side, so a half can go down.
 
 Limits, holes, reloads and printed answers are still judged in whole pounds. So a drive load of 34,004 is
 over a limit of 34,000, whatever the scale shows.
 
 ## What's proved, and what isn't
+The proofs start once the workbook's JSON is decoded. They cover the answers that are worked out, and the
+text of the "Reload", "On the scale" and "Correct" lines. **How the other lines show those answers is only
+tested,** and that includes the table of loads, "Workable holes" and "Recommended".
+
 **Proved,** for every workbook:
 - Each exercise is worked from the rig, limits, hole, pallets and printed answers that the workbook
-  gives it. Once the JSON is decoded, a workbook is refused exactly when an exercise names a rig, limits
-  or a hole that isn't there, has a pallet behind the trailer, has over a billion pounds of cargo, has
-  lengths on only some pallets, has pallets with lengths that don't fit, or has a printed reload and no
-  lengths. A workbook that's refused gets no key, and the exit code is 2.
+  gives it.
+- A decoded workbook is refused, with no key and exit code 2, exactly when one of its exercises:
+  - names a rig, limits or a hole that isn't there
+  - has a pallet behind the trailer, or over a billion pounds of cargo
+  - has lengths on only some pallets, or has lengths and pallets that don't fit
+  - has a printed reload and no lengths
 - In every hole, the new axle loads add up to the total weight, in whole pounds.
-- Each is less than a pound from the exact lever balance, and working it out can't overflow. It's
-  rounded by the rule in NOTES.md, which leaves just one answer.
+- Each load is less than a pound from the exact lever balance, and is rounded by the rule in NOTES.md.
+  Working it out can't overflow.
 
 **Checked on every call.** Nothing is proved about the C code, so each of its answers is checked. A wrong
 one would stop the program with exit code 101, perhaps partway through the key.
@@ -134,51 +140,52 @@ one would stop the program with exit code 101, perhaps partway through the key.
 **Proved, given those checks:**
 - For cargo whose weight is centered in the trailer, the old and new loads are at most 1 lb apart on
   each axle group, and no correction blames the mid-trailer assumption.
-- The holes that are found workable are exactly those that are, and one is recommended whenever there
-  is one. It passes every supplied limit and doesn't tip, going by its loads in whole pounds. No
-  workable hole is nearer, and the front one wins a tie.
-- Once the key's reload is made, the pallets fit, and its hole is workable with just the loads shown.
-  That hole is the nearest workable one, and the front one wins a tie. The search has a limit check of
-  its own, for speed, which is proved to agree with the C module's.
-- No change that works comes before the key's in the order above. So a pallet is never taken off when a
-  move or swap would do. The key says that one change isn't enough only when that's so.
-- The "Reload" line is there just when an exercise has lengths and no workable hole. It comes straight
-  after the exercise's other answers, and has that change, hole and loads in the words above.
-- Every weight on the scale's line is a multiple of 20 lb, and less than 20 lb from the key's own. Its
-  gross is the truck's weight to the nearest 20 lb, and its three axle weights add up to that. Each is its
-  own nearest step whenever those add up, and no three steps that add up are closer in total. Of two
-  that are equally close, the line has the one that's heavier toward the front.
-- `--scale` adds just that line, for the exercise's own hole, in the words and the place given above. It
-  changes no other line of the key, nor the exit code unless output is lost.
-- A printed answer, including a reload, is marked for correction exactly when it isn't right by the rules
-  above.
-- Once the marked loads are corrected, three printed axle loads add up to the truck's total weight. A
-  printed load that equals the key's is never marked.
-- With the key's values in place of all the marked answers, a second run marks nothing.
-- Each exercise's part of the key ends with one line for each marked answer, which gives what was
-  printed and what's right. It says "so that the loads add up" just when the load would stand by itself,
-  and blames the mid-trailer assumption by the rule in NOTES.md. For a list of holes, the ranges are
-  proved to hold just the right holes, but writing them out is only tested.
-- Unless output is lost, every exercise's part is printed once, in order. The count that follows is the
-  number of wrong answers, and the exit code is 1 if there are any and 0 if not. If a write fails, it's 3.
-  Apart from `--help`, the exit code is never 0 or 1 unless the whole key was printed.
+- Holes
+  - Every workable hole is found, and no other. If there are any, one is recommended.
+  - The recommended hole passes every supplied limit and doesn't tip, going by its loads in whole pounds.
+    No workable hole is nearer, and the front one wins a tie.
+- Reloads
+  - Once the key's reload is made, the pallets fit, and its hole is workable with the loads shown. That
+    hole is the nearest workable one, and the front one wins a tie.
+  - The key's change is the first that works, in the order under "Reloading". So a pallet is never taken
+    off when a move or swap would do. The key says that one change isn't enough only when that's so.
+  - The "Reload" line appears exactly when an exercise has lengths and no workable hole, with the words
+    given under "Reloading".
+- The scale
+  - Every weight on its line is a multiple of 20 lb, and less than 20 lb from the key's own.
+  - Its gross is the truck's weight to the nearest 20 lb, and its three axle weights add up to that.
+  - Each axle weight is the step nearest its load, if those steps add up. If not, the line has the
+    closest three that do, and a tie gives the higher step to the group toward the front.
+  - `--scale` adds that line for the exercise's own hole, with the words and place given under "On the
+    scale". It doesn't change the answers, the corrections or the exit code, unless output is lost. That
+    it leaves `--holes` and `--compare` alone is only tested.
+- Corrections
+  - A printed answer, including a reload, is corrected exactly when it isn't right by the rules above.
+    A printed load that equals the key's is never corrected.
+  - Once you make the corrections, three printed axle loads add up to the truck's total weight, and a
+    second run finds nothing to correct.
+  - Each wrong answer gets one line at the end of its exercise, with what was printed and what's right.
+    How that line writes out a list of holes is only tested.
+  - The line says "so that the loads add up" exactly when the load would be right by itself. It blames
+    the mid-trailer assumption by the rule in NOTES.md.
+- The whole key
+  - Unless output is lost, every exercise is printed once, in order, and then the number of wrong answers.
+    The exit code is 1 if there are any, and 0 if not. If a write fails, it's 3.
+  - Apart from `--help`, the exit code is never 0 or 1 unless the whole key was printed.
 
-**Only tested:**
+**Also only tested:**
 - That the C code passes its checks. The real code is tried on generated rigs and limits, and at the
   ends of every range.
-- How the JSON is decoded, such as that an unknown or repeated field is refused and that no printed
-  answer or limit is dropped. The proofs begin with the decoded values.
+- Decoding the JSON: that no limit or printed answer is dropped, and that an unknown or repeated field,
+  a number out of range or an impossible rig is refused.
 - The messages about mistakes in a workbook or a command line.
-- That the search for a reload can't overflow, which would stop the program with exit code 101. It's
-  tried on the longest trailer and the heaviest weights.
-- The rest of the text above an exercise's corrections: its loads, verdict, list of workable holes and
-  advice, and what `--holes` and `--compare` add. The proofs stop at the values that this text is made
-  from.
+- That the program doesn't crash, with exit code 101, as it would if the search for a reload overflowed.
+  That search is tried on the longest trailer and the heaviest weights.
 
 The built program is also compared with a model in exact fractions, on 1,300 random exercises. That
-covers the figures in that text, every correction but a reload's, the count and the exit code, and
-that nothing is left to correct once the corrections are made. Each of its workbooks is run again with
-`--scale`, and the whole key is compared.
+covers the figures in the key, with `--holes` and `--compare`, every correction but a reload's, the count
+and the exit code, and that nothing is left to correct once the corrections are made. Each of its
+workbooks is run again with `--scale`, and the whole key is compared.
 
 Reloads and their corrections are compared with a model that tries every change in every hole, on 4,000
 random exercises. A thousand ordinary exercises that need reloading have to take under 10 seconds, and
