@@ -25,13 +25,15 @@ fn with_workbook(exercises: [Str], scene: fn()) {
   })
 }
 
-// Runs the program on exercises for the van in examples/workbook.json.
+// Runs the program on exercises for the van in examples/workbook.json. `other` is one more set of
+// limits, by that name.
 fn run_on_example_van(
   exercises: [Text],
   fifth_wheel_in: Int = 12,
   options: Str = "",
   spacing_in: Int = 6,
   holes: Int = 15,
+  other: Str = `{}`,
 ) -> CommandResult {
   book = [
     `{"rigs": {"van": {"tractor": {"steer_lb": 10400, "drive_lb": 8200, "wheelbase_in": 230,`,
@@ -41,7 +43,8 @@ fn run_on_example_van(
     `"spacing_in": ` + "{spacing_in}" + `, "holes": ` + "{holes}" + `}}}},`,
     `"limits": {"highway": {"steer_lb": 12000, "drive_lb": 34000, "trailer_lb": 34000,`,
     `"gross_lb": 80000}, "short span": {"steer_lb": 12000, "drive_lb": 34000,`,
-    `"trailer_lb": 34000, "span_in": 456}}, "exercises": [` + exercises.join(",") + `]}`,
+    `"trailer_lb": 34000, "span_in": 456}, "other": ` + other + `},`,
+    `"exercises": [` + exercises.join(",") + `]}`,
   ]
   var run = CommandResult {}
   scenarios.run(main, autostart: false, () => {
@@ -529,9 +532,52 @@ test "limits and printed answers are judged in whole pounds, whatever the scale 
   printed = `, "printed": {"drive_lb": 34000, "legal": true}`
   run = run_on_example_van([exercise("highway", 11, 40_840, 249, printed)], options: "--scale")
   expect run.stdout.contains("drive    34,004 lb  limit 34,000  over by 4\n")
-  expect run.stdout.contains("scale: steer 11,820, drive 34,000, trailer 27,620, gross 73,440\n")
+  expect run.stdout.contains(
+    "scale: steer 11,820, drive 34,000, trailer 27,620, gross 73,440"
+      + " (on the wrong side of the limit: drive)\n"
+  )
   expect corrections_in(run)
     == ["drive: printed 34,000, should be 34,004", "legal: printed yes, should be no"]
+}
+
+test "the scale's line warns of an overload that it hides" with scenarios {
+  run = run_on_example_van(
+    [exercise("highway", 11, 40_108, 244), exercise("highway", 11, 40_531, 247)],
+    options: "--scale",
+  )
+  expect run.exit_code == 0
+  expect run.stdout.contains("drive    34,013 lb  limit 34,000  over by 13\n")
+  expect run.stdout.contains("drive    34,000 lb  limit 34,000\n")
+  expect run.stdout.lines().filter_map(line => line.strip_prefix("  On the scale: ")) == [
+    "steer 11,820, drive 34,000, trailer 26,880, gross 72,700"
+      + " (on the wrong side of the limit: drive)",
+    "steer 11,820, drive 34,000, trailer 27,320, gross 73,140",
+  ]
+}
+
+test "the scale's line names each weight that it puts across a limit, either way" with scenarios {
+  // The key's loads are 11,821, 34,013 and 26,874 lb, and its gross is 72,708.
+  (limits, warning) = each(
+    (
+      `{"steer_lb": 11820, "drive_lb": 33000, "trailer_lb": 34000, "gross_lb": 72700}`,
+      " (on the wrong side of the limit: steer, gross)",
+    ),
+    (
+      `{"steer_lb": 12000, "drive_lb": 35000, "trailer_lb": 26875}`,
+      " (on the wrong side of the limit: trailer)",
+    ),
+    (
+      `{"gross_lb": 72707, "trailer_lb": 26874, "drive_lb": 34012, "steer_lb": 11820}`,
+      " (on the wrong side of the limit: steer, drive, trailer, gross)",
+    ),
+    (`{"steer_lb": 11821, "drive_lb": 33999, "trailer_lb": 26880, "gross_lb": 72708}`, ""),
+    (`{"steer_lb": 12000}`, ""),
+  )
+  run = run_on_example_van([exercise("other", 11, 40_108, 244)], options: "--scale", other: limits)
+  expect run.exit_code == 0
+  expect run.stdout.contains(
+    "\n  On the scale: steer 11,820, drive 34,000, trailer 26,880, gross 72,700{warning}\n"
+  )
 }
 
 test "--help lists --scale" with scenarios {
