@@ -53,7 +53,10 @@ fn page_for(exercise: Exercise, options: Options) -> Page {
   corrections = report.corrections(wrong, solution, remedy, problem.limits, old_loads)
 
   var text = report.answers(exercise, solution) + report.reload_advice(exercise, solution, remedy)
-  if options.scale { text += report.scale_ticket(solution.given.loads) }
+  if options.scale {
+    text += report.scale_ticket(solution.given.loads, problem.limits)
+  }
+
   if options.compare { text += report.old_answer(old_loads) }
   if options.holes { text += report.hole_table(solution) }
   ending = corrections.join("") + "\n"
@@ -85,7 +88,7 @@ spec fn is_page(
   text
     == report.answers(exercise, solution).bytes
       + report.reload_advice(exercise, solution, remedy)
-      + added_if(options.scale, report.scale_line(solution.given.loads))
+      + added_if(options.scale, report.scale_line(solution.given.loads, problem.limits))
       + added_if(options.compare, report.old_answer(old_loads))
       + added_if(options.holes, report.hole_table(solution))
       + report.correction_lines(wrong, solution, remedy, problem.limits, old_loads).join("")

@@ -38,8 +38,8 @@ pub fn reload_advice(exercise: Exercise, solution: Solution, remedy: Remedy?) ->
 }
 
 // Returns the line that shows these loads as a truck scale would.
-pub fn scale_ticket(loads: Loads) -> Text {
-  claim result.bytes == scale_line(loads)
+pub fn scale_ticket(loads: Loads, limits: Limits) -> Text {
+  claim result.bytes == scale_line(loads, limits)
 
   shown = scale.reading(loads)
   "  On the scale: {load_list(shown)}, gross {shown.gross_lb().with_commas()}\n"
@@ -340,7 +340,7 @@ spec fn remedy_line(remedy: Remedy?) -> [u8] {
     + ")\n"
 }
 
-pub spec fn scale_line(loads: Loads) -> [u8] {
+pub spec fn scale_line(loads: Loads, limits: Limits) -> [u8] {
   opaque
   shown = scale.reading(loads)
   "  On the scale: steer ".bytes
@@ -351,7 +351,32 @@ pub spec fn scale_line(loads: Loads) -> [u8] {
     + decimal_with_commas(shown.trailer_lb)
     + ", gross "
     + decimal_with_commas(scale.nearest_step(loads.steer_lb + loads.drive_lb + loads.trailer_lb))
+    + scale_warning(loads, limits)
     + "\n"
+}
+
+// It names each weight that passes its limit on the scale or in the key, but not in both.
+spec fn scale_warning(loads: Loads, limits: Limits) -> [u8] {
+  shown = scale.reading(loads)
+  names = name_if_across("steer", shown.steer_lb, loads.steer_lb, limits.steer_lb)
+    + name_if_across("drive", shown.drive_lb, loads.drive_lb, limits.drive_lb)
+    + name_if_across("trailer", shown.trailer_lb, loads.trailer_lb, limits.trailer_lb)
+    + name_if_across("gross", shown.gross_lb(), loads.gross_lb(), limits.gross_lb)
+  if names.is_empty() { return [] }
+  " (on the wrong side of the limit: ".bytes + names.join(", ") + ")"
+}
+
+spec fn name_if_across(name: [u8], shown: Int, actual: Int, limit: Int?) -> [[u8]] {
+  if slider.is_at_most(shown, limit) == slider.is_at_most(actual, limit) { [] } else { [name] }
+}
+
+// Unless the line has a warning, a trainee who checks the ticket against the limits agrees with the
+// key.
+pub proof fn no_ticket_misleads_silently(loads: Loads, limits: Limits, span_in: Length) {
+  claim if scale_warning(loads, limits).is_empty() {
+    slider.is_within(limits, scale.reading(loads), span_in)
+      == slider.is_within(limits, loads, span_in)
+  }
 }
 
 spec fn reload_words(advice: Reload) -> [u8] {

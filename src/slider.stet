@@ -189,7 +189,7 @@ pub spec fn Solution.has_workable(self, hole: Int) -> Bool {
   any setting in @settings { setting.hole == hole and setting.is_workable() }
 }
 
-spec fn is_within(limits: Limits, loads: Loads, span_in: Int) -> Bool {
+pub spec fn is_within(limits: Limits, loads: Loads, span_in: Int) -> Bool {
   is_at_most(loads.steer_lb, limits.steer_lb)
     and is_at_most(loads.drive_lb, limits.drive_lb)
     and is_at_most(loads.trailer_lb, limits.trailer_lb)
@@ -197,7 +197,7 @@ spec fn is_within(limits: Limits, loads: Loads, span_in: Int) -> Bool {
     and is_at_most(span_in, limits.span_in)
 }
 
-spec fn is_at_most(value: Int, limit: Int?) -> Bool {
+pub spec fn is_at_most(value: Int, limit: Int?) -> Bool {
   if limit is some(most) { value <= most } else { true }
 }
 

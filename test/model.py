@@ -18,6 +18,9 @@ GROUPS = ["steer_lb", "drive_lb", "trailer_lb"]
 # How often the three nearest 20 lb steps would miss the scale's gross, by each amount.
 missed_by = collections.Counter()
 
+# How often the scale puts each weight across its limit, by whether it's over in the key.
+crossed = collections.Counter()
+
 
 def run(rigs, limits, exercises, to_correct=0):
     with open("book.json", "w") as file:
@@ -53,10 +56,16 @@ def on_the_scale(loads):
 
 
 def with_scale(page):
-    """Adds the scale's line to an exercise's part of the key, going by the loads that it shows."""
-    loads = [int(line.split()[1].replace(",", "")) for line in page.split("\n")[2:5]]
-    line = "  On the scale: steer {:,}, drive {:,}, trailer {:,}, gross {:,}\n"
-    return page.replace("  Old calculation", line.format(*on_the_scale(loads)) + "  Old calculation")
+    """Adds the scale's line to an exercise's part of the key, going by the table that it shows."""
+    rows = [line.replace(",", "").split() for line in page.split("\n")[2:6]]
+    ticket = on_the_scale([int(row[1]) for row in rows[:3]])
+    across = [(row[0], "over" in row) for row, weight in zip(rows, ticket)
+              if "limit" in row and (weight > int(row[4])) != ("over" in row)]
+    crossed.update(across)
+    line = "  On the scale: steer {:,}, drive {:,}, trailer {:,}, gross {:,}".format(*ticket)
+    if across:
+        line += f" (on the wrong side of the limit: {', '.join(name for name, _ in across)})"
+    return page.replace("  Old calculation", line + "\n  Old calculation")
 
 
 def exact_loads(rig, pallets, span):
@@ -75,6 +84,12 @@ def rounded(exact):
     """The rule in NOTES.md. The tractor's own weight is whole, so it can't affect rounding."""
     steer, on_tractor = (math.floor(load + Fraction(1, 2)) for load in (exact[0], sum(exact[:2])))
     return [steer, on_tractor - steer, sum(exact) - on_tractor]
+
+
+def given_loads(rig, exercise):
+    slider = rig["trailer"]["slider"]
+    span = slider["first_hole_in"] + (exercise["hole"] - 1) * slider["spacing_in"]
+    return rounded(exact_loads(rig, exercise["pallets"], span))
 
 
 def named(loads):
@@ -213,11 +228,16 @@ for name in map(str, range(1000)):
 # More cases, with a limit right at the load on one group or a pound under it.
 for name in map(str, range(1000, 1300)):
     rigs[name], limits[name], exercise = random_case(name)
-    slider = rigs[name]["trailer"]["slider"]
-    span = slider["first_hole_in"] + (exercise["hole"] - 1) * slider["spacing_in"]
-    loads = rounded(exact_loads(rigs[name], exercise["pallets"], span))
-    group, load = random.choice(list(zip(GROUPS, loads)))
+    group, load = random.choice(list(zip(GROUPS, given_loads(rigs[name], exercise))))
     limits[name][group] = max(int(load) - random.randint(0, 1), 0)
+    exercises.append(exercise)
+
+# And more, with every limit within a scale's step of its weight.
+for name in map(str, range(1300, 1600)):
+    rigs[name], limits[name], exercise = random_case(name)
+    loads = given_loads(rigs[name], exercise)
+    for group, load in zip(GROUPS + ["gross_lb"], loads + [sum(loads)]):
+        limits[name][group] = max(int(load) + random.randint(-20, 20), 0)
     exercises.append(exercise)
 
 answers = run(rigs, limits, exercises)
@@ -226,6 +246,7 @@ solved = [check(answer, rigs[exercise["rig"]], limits[exercise["limits"]], exerc
 counts = [len(right["workable_holes"]) for right, _ in solved]
 assert 100 < counts[:1000].count(0) < 900, "the cases should have both outcomes"
 assert min(missed_by[-20], missed_by[0], missed_by[20]) > 100, "steps should miss the gross both ways"
+assert len(crossed) == 8 and min(crossed.values()) > 10, "each weight should cross its limit both ways"
 
 # Printed answers add their corrections to the key, and change nothing else in it.
 with_printed, corrected, expected, seen = [], [], [], collections.Counter()
