@@ -1,15 +1,11 @@
 # Notes
 
 ## Open questions
-1. Should the three axle weights on the scale's line add up to its gross? The ticket doesn't say, and
-   if each went to its own nearest 20 lb, they'd miss the gross by 20 lb in about a third of exercises.
-   Rule 1 says that axle loads always add up, so for now they do. In just those exercises, one group
-   takes the step on its other side, even if it's halfway and that's the lower step. So loads of
-   11,341, 25,290 and 26,030 show as 11,340, 25,300 and 26,020, with a gross of 62,660.
+None.
 
 ## Rules that must always hold
 1. The axle loads add up to the total weight, in whole pounds. On the scale's line, they add up to that
-   line's gross.
+   line's gross, even where that sends a half down.
 2. Each axle load is what the lever balances give for the pallets where they stand, to within a pound.
 3. A recommended hole passes every limit that I supplied, and never tips the trailer or lifts an axle.
 4. Every hole that works is listed, so I'm told that none works only when that's so.
@@ -25,6 +21,7 @@
 12. A wrong printed reload is always corrected, and a right one never is.
 13. Every weight on the scale's line is a multiple of 20 lb, and less than 20 lb from the key's own.
 14. `--scale` changes no other line of the key, and never the exit code.
+15. The scale's line names exactly those weights that it puts on the other side of a limit from the key.
 
 ## Other rules
 - A value right at its limit passes.

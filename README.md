@@ -113,7 +113,11 @@ key's load, and a half goes to the higher step, even for a negative load. But if
 up to that gross, the group that's nearest halfway takes the step on its other side, so a half can go down.
 
 Limits, holes, reloads and printed answers are still judged in whole pounds. So a drive load of 34,004 is
-over a limit of 34,000, whatever the scale shows.
+over a limit of 34,000, whatever the scale shows. The line names each weight that's over its limit on the
+scale but not in whole pounds, or the other way around, in the order steer, drive, trailer, gross. A weight
+right at its limit passes, and one with no limit is never named. A drive load of 34,013 can get:
+
+    On the scale: steer 11,820, drive 34,000, trailer 26,880, gross 72,700 (on the wrong side of the limit: drive)
 
 ## What's proved, and what isn't
 The proofs start once the workbook's JSON is decoded. They cover the answers that are worked out, and the
@@ -156,6 +160,8 @@ one would stop the program with exit code 101, perhaps partway through the key.
   - Its gross is the truck's weight to the nearest 20 lb, and its three axle weights add up to that.
   - Each axle weight is the step nearest its load, if those steps add up. If not, the line has the
     closest three that do, and a tie gives the higher step to the group toward the front.
+  - The line names exactly those weights that it puts on the other side of a limit from the key. So if it
+    names none, its weights pass the limits just when the key's do.
   - `--scale` adds that line for the exercise's own hole, with the words and place given under "On the
     scale". It doesn't change the answers, the corrections or the exit code, unless output is lost. That
     it leaves `--holes` and `--compare` alone is only tested.
@@ -182,7 +188,7 @@ one would stop the program with exit code 101, perhaps partway through the key.
 - That the program doesn't crash, with exit code 101, as it would if the search for a reload overflowed.
   That search is tried on the longest trailer and the heaviest weights.
 
-The built program is also compared with a model in exact fractions, on 1,300 random exercises. That
+The built program is also compared with a model in exact fractions, on 1,600 random exercises. That
 covers the figures in the key, with `--holes` and `--compare`, every correction but a reload's, the count
 and the exit code, and that nothing is left to correct once the corrections are made. Each of its
 workbooks is run again with `--scale`, and the whole key is compared.

@@ -124,8 +124,7 @@ pub fn wrong_answers(
 // Judges a load by itself. One that's within the allowance is still wrong if it would mislead about
 // its limit.
 pub fn is_close(load: Load, actual: Load, limit: Int?) -> Bool {
-  crosses_limit = limit is some(most) and (load > most) != (actual > most)
-  not crosses_limit and (load - actual).abs() <= rounding_allowance_lb
+  not truck.crosses_limit(load, actual, limit) and (load - actual).abs() <= rounding_allowance_lb
 }
 
 // Adds up the printed loads, with the wrong ones corrected. It's none unless all three were

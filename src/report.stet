@@ -37,12 +37,14 @@ pub fn reload_advice(exercise: Exercise, solution: Solution, remedy: Remedy?) ->
   "  Reload: {reload_or_none(found.reload)} ({load_list(found.loads)})\n"
 }
 
-// Returns the line that shows these loads as a truck scale would.
+// Returns the line that shows these loads as a truck scale would, and warns of any that it puts on
+// the wrong side of a limit.
 pub fn scale_ticket(loads: Loads, limits: Limits) -> Text {
   claim result.bytes == scale_line(loads, limits)
 
   shown = scale.reading(loads)
-  "  On the scale: {load_list(shown)}, gross {shown.gross_lb().with_commas()}\n"
+  warning = limit_warning(shown, loads, limits)
+  "  On the scale: {load_list(shown)}, gross {shown.gross_lb().with_commas()}{warning}\n"
 }
 
 // Returns a table of the loads in every hole.
@@ -130,6 +132,22 @@ fn reason(printed: Load, actual: Load, limit: Int?, old_lb: Load) -> Str {
   is_old_answer = (printed - old_lb).abs() <= rounding_allowance_lb
     and (actual - old_lb).abs() > rounding_allowance_lb
   if is_old_answer { " (it took the cargo to be mid-trailer)" } else { "" }
+}
+
+fn limit_warning(shown: Loads, loads: Loads, limits: Limits) -> Text {
+  claim result.bytes == warning_words(shown, loads, limits)
+
+  var across = List<Str>()
+  for (label, weight, actual, limit) in [
+    ("steer", shown.steer_lb, loads.steer_lb, limits.steer_lb),
+    ("drive", shown.drive_lb, loads.drive_lb, limits.drive_lb),
+    ("trailer", shown.trailer_lb, loads.trailer_lb, limits.trailer_lb),
+    ("gross", shown.gross_lb(), loads.gross_lb(), limits.gross_lb),
+  ] {
+    if truck.crosses_limit(weight, actual, limit) { across.push(label) }
+  }
+
+  if across.is_empty() { "" } else { " (on the wrong side of the limit: {across.join(", ")})" }
 }
 
 fn yes_or_no(answer: Bool) -> Str {
@@ -351,13 +369,13 @@ pub spec fn scale_line(loads: Loads, limits: Limits) -> [u8] {
     + decimal_with_commas(shown.trailer_lb)
     + ", gross "
     + decimal_with_commas(scale.nearest_step(loads.steer_lb + loads.drive_lb + loads.trailer_lb))
-    + scale_warning(loads, limits)
+    + warning_words(shown, loads, limits)
     + "\n"
 }
 
 // It names each weight that passes its limit on the scale or in the key, but not in both.
-spec fn scale_warning(loads: Loads, limits: Limits) -> [u8] {
-  shown = scale.reading(loads)
+spec fn warning_words(shown: Loads, loads: Loads, limits: Limits) -> [u8] {
+  opaque
   names = name_if_across("steer", shown.steer_lb, loads.steer_lb, limits.steer_lb)
     + name_if_across("drive", shown.drive_lb, loads.drive_lb, limits.drive_lb)
     + name_if_across("trailer", shown.trailer_lb, loads.trailer_lb, limits.trailer_lb)
@@ -373,7 +391,7 @@ spec fn name_if_across(name: [u8], shown: Int, actual: Int, limit: Int?) -> [[u8
 // Unless the line has a warning, a trainee who checks the ticket against the limits agrees with the
 // key.
 pub proof fn no_ticket_misleads_silently(loads: Loads, limits: Limits, span_in: Length) {
-  claim if scale_warning(loads, limits).is_empty() {
+  claim if warning_words(scale.reading(loads), loads, limits).is_empty() {
     slider.is_within(limits, scale.reading(loads), span_in)
       == slider.is_within(limits, loads, span_in)
   }

@@ -70,3 +70,8 @@ pub fn Trailer.span_in(self, hole: Hole) -> Length {
 }
 
 pub fn Loads.gross_lb(self) -> Int { @steer_lb + @drive_lb + @trailer_lb }
+
+// Says whether a weight that's shown is on the other side of a limit from the real one.
+pub fn crosses_limit(shown: Int, actual: Int, limit: Int?) -> Bool {
+  limit is some(most) and (shown > most) != (actual > most)
+}
