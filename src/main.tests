@@ -420,12 +420,43 @@ test "a printed reload that works stands, even if it isn't the key's" with scena
     machinery(printed_reload(`{"move": 2, "to_in": 453, "hole": 7}`)),
     machinery(printed_reload(`{"move": 2, "to_in": 400, "hole": 7}`)),
     machinery(printed_reload(`{"move": 2, "to_in": 228, "hole": 1}`)),  // They touch.
-    machinery(printed_reload(`{"take_off": 2, "hole": 3}`)),
     rows(heavy_in_front, printed_reload(`{"swap": [10, 1], "hole": 5}`)),
     rows(List.filled(13, 5000), printed_reload("null")),
     balanced(printed_reload("null")),
   ])
   expect corrections_in(run) == []
+}
+
+test "a printed take-off is corrected if a move or a swap would do" with scenarios {
+  run = run_on_example_van([
+    machinery(printed_reload(`{"take_off": 2, "hole": 7}`)),
+    machinery(printed_reload(`{"take_off": 2, "hole": 3}`)),
+    rows(heavy_in_front, printed_reload(`{"take_off": 1, "hole": 1}`)),
+  ])
+  expect corrections_in(run) == [
+    "reload: printed take off pallet 2 and use hole 7, "
+      + "should be move pallet 2 to 453 in and use hole 7",
+    "reload: printed take off pallet 2 and use hole 3, "
+      + "should be move pallet 2 to 453 in and use hole 7",
+    "reload: printed take off pallet 1 and use hole 1, "
+      + "should be swap pallets 3 and 7 and use hole 1",
+  ]
+}
+
+// An exercise that's 600 lb over the gross limit. Its lightest pallet is the eighth.
+fn overweight(printed: Str) -> Text {
+  weights: List<Pounds> = [4000, 4000, 4000, 4000, 4000, 4500, 4000, 3500, 4000, 4000, 4000, 4000]
+  loaded("highway", 11, List.filled_by(12, at => (weights[at], 54 + 48 * at, 48)), printed)
+}
+
+test "where only a take-off would do, any that works stands" with scenarios {
+  run = run_on_example_van([
+    overweight(printed_reload(`{"take_off": 6, "hole": 15}`)),
+    overweight(printed_reload(`{"take_off": 6, "hole": 1}`)),
+  ])
+  expect corrections_in(run) == [
+    "reload: printed take off pallet 6 and use hole 1, should be take off pallet 8 and use hole 14",
+  ]
 }
 
 test "a wrong printed reload is corrected" with scenarios {
