@@ -2,7 +2,7 @@
 
 import json { Json }
 import ./balance { Pallet, rounding_allowance_lb }
-import ./reload { Reload, Remedy }
+import ./reload { Change, Reload, Remedy }
 import ./slider { Problem, Solution, loads_in, works_in }
 import ./truck { Hole, Limits, Load, Loads }
 
@@ -217,6 +217,7 @@ pub spec fn is_right_reload(problem: Problem, pallets: [Pallet], printed: Reload
   advice = printed else return reload.is_none_right(problem, pallets)
   not slider.some_hole_works(problem)
     and reload.works_after(problem, pallets, advice.change, advice.hole)
+    and not (advice.change is :take_off(_) and reload.can_carry_all(problem, pallets))
 }
 
 // Given the key's solution and reload, the answers that are marked are those that are wrong.
@@ -240,6 +241,14 @@ pub proof fn marks_the_wrong_answers(
     printed.reload is some(advice) and is_right_reload(problem, pallets, advice),
   )
   claim wrong.count() == wrong_count(problem, pallets, printed)
+
+  // Whatever counts as right, no answer that stands leaves cargo behind that could be carried.
+  claim if printed.reload is some(some(Reload { change: :take_off(_), .. }))
+      and wrong.reload is none {
+    every other: Change {
+      if reload.helps(problem, pallets, other) { other is :take_off(_) }
+    }
+  }
 }
 
 // Once the corrections are made, a second run finds nothing to correct.

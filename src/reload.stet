@@ -340,6 +340,14 @@ pub spec fn helps(problem: Problem, pallets: [Pallet], change: Change) -> Bool {
   problem_after(problem, pallets, change) is some(changed) and some_hole_works(changed)
 }
 
+// Some move or swap would do.
+pub spec fn can_carry_all(problem: Problem, pallets: [Pallet]) -> Bool {
+  opaque
+  any change: Change {
+    change is not :take_off(_) and helps(problem, pallets, change)
+  }
+}
+
 // A hole already works, or no change does.
 pub spec fn is_none_right(problem: Problem, pallets: [Pallet]) -> Bool {
   opaque

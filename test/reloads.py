@@ -173,15 +173,19 @@ assert code == 0
 seen = collections.Counter((kind_of(best), len(lines)) for best, lines in zip(bests, expected))
 assert len(seen) == 5 and min(seen.values()) > 100, f"each outcome should be common: {seen}"
 
-with_printed, seen = [], collections.Counter()
+with_printed, seen, needless = [], collections.Counter(), 0
 for case, best in zip(cases, bests):
     printed = random_printed(case, best)
     is_right = best is None if printed is None else (
         not workable(case, case.pallets) and printed["hole"] in holes_after(case, printed))
+    if is_right and kind_of(printed) == "take_off":
+        is_right = not any(holes_after(case, each) for each in changes(case) if "take_off" not in each)
+        needless += not is_right
     line = f"  Correct reload: printed {words(printed)}, should be {words(best)}"
     with_printed.append((case._replace(printed={"reload": printed}), [] if is_right else [line]))
     seen[kind_of(printed), is_right] += 1
 assert len(seen) == 8 and min(seen.values()) > 30, f"each kind should be right and wrong: {seen}"
+assert needless > 30, f"some take-offs should work where a move or swap would do: {needless}"
 code, pages = run([case for case, _ in with_printed])
 for (case, correction), page, lines in zip(with_printed, pages, expected):
     assert page == lines + correction, (case, page, lines + correction)
