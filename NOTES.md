@@ -18,7 +18,8 @@ None.
 10. If I make the key's reload, the pallets fit, and its hole is workable with just the loads shown.
 11. I'm never told to take a pallet off when a move or swap would do, or that one change isn't enough
     when it is.
-12. A wrong printed reload is always corrected, and a right one never is.
+12. A wrong printed reload is always corrected, and a right one never is. No printed answer that stands
+    takes a pallet off when a move or swap would do.
 13. Every weight on the scale's line is a multiple of 20 lb, and less than 20 lb from the key's own.
 14. `--scale` changes no other line of the key, and never the exit code.
 15. The scale's line names exactly those weights that it puts on the other side of a limit from the key.

@@ -97,7 +97,8 @@ An exercise with lengths may have a printed `reload`, in one of these forms:
     null
 
 A change is right if no hole works without it, the pallets fit after it, and its own hole is then
-workable. It needn't be the key's. `null` means "none", which is right if a hole already works or no
+workable. It needn't be the key's. But a take-off is right only if no move or swap would do, though it
+needn't be of the lightest pallet. `null` means "none", which is right if a hole already works or no
 change does. A pallet, place or hole that the truck doesn't have is corrected, and so is a swap of a
 pallet with itself. Any other form, a pallet or hole 0, a negative place or a number over 10,000 is a
 mistake in the workbook. So is any `reload`, even `null`, in an exercise with no lengths or no pallets.
@@ -167,7 +168,8 @@ one would stop the program with exit code 101, perhaps partway through the key.
     it leaves `--holes` and `--compare` alone is only tested.
 - Corrections
   - A printed answer, including a reload, is corrected exactly when it isn't right by the rules above.
-    A printed load that equals the key's is never corrected.
+    A printed load that equals the key's is never corrected. No printed reload that stands takes a pallet
+    off when a move or swap would do.
   - Once you make the corrections, three printed axle loads add up to the truck's total weight, and a
     second run finds nothing to correct.
   - Each wrong answer gets one line at the end of its exercise, with what was printed and what's right.

@@ -69,6 +69,7 @@ pub fn wrong_answers(
   claim marks(result.reload, printed.reload, match printed.reload {
     some(some(advice)) => (every hole: Hole { not solution.has_workable(hole) })
       and reload.works_after(problem, pallets, advice.change, advice.hole)
+      and (advice.change is not :take_off(_) or remedy?.reload.change is some(:take_off(_)))
     else => remedy is none
   })
 
@@ -102,12 +103,13 @@ pub fn wrong_answers(
     recommended_hole: unless(printed.recommended_hole, advice => {
       if advice is some(hole) { workable.has(hole) } else { workable.is_empty() }
     }),
-    reload: unless(printed.reload, advice => {
-      if advice is some(change) {
-        workable.is_empty() and change.works(problem, pallets)
-      } else {
-        remedy is none
-      }
+    reload: unless(printed.reload, answer => {
+      advice = answer else return remedy is none
+
+      // The key takes a pallet off only if no move or swap would do.
+      is_needless =
+        advice.change is :take_off(_) and remedy?.reload.change is not some(:take_off(_))
+      workable.is_empty() and not is_needless and advice.works(problem, pallets)
     }),
   }
 
@@ -233,6 +235,9 @@ pub proof fn marks_the_wrong_answers(
   require solution.given.is_workable() == works_in(problem, problem.hole)
   require every hole: Hole { solution.has_workable(hole) == works_in(problem, hole) }
   require (remedy is none) == reload.is_none_right(problem, pallets)
+  require if remedy?.reload is some(best) {
+    (best.change is not :take_off(_)) == reload.can_carry_all(problem, pallets)
+  }
 
   spec wrong = wrong_answers(printed, problem, pallets, solution, remedy)
   claim marks(

@@ -80,6 +80,11 @@ pub fn find(problem: Problem, pallets: [Pallet]) -> Remedy? {
     }
   }
 
+  // So its kind tells the recheck whether a move or swap would do.
+  claim if result?.reload is some(reload) {
+    (reload.change is not :take_off(_)) == can_carry_all(problem, pallets)
+  }
+
   // Its hole is the nearest that works, and the front one wins a tie.
   claim if result?.reload is some(reload) {
     every hole: Hole {
