@@ -304,13 +304,28 @@ test "a mistake anywhere in the workbook means that no key is printed" with scen
   with_workbook([exercise("highway", 1, 0, 0), exercise("city", 1, 0, 0)], () => {
     expect run_command("book.json") == CommandResult {
       exit_code: 2,
-      stderr: "axle-key: book.json: exercise A: there are no limits named city\n",
+      stderr: "axle-key: book.json: exercise 2 (A): there are no limits named city\n",
     }
 
     expect run_command("lost.json")
       == CommandResult { exit_code: 2, stderr: "axle-key: \"lost.json\": no such file or folder\n" }
     expect run_command("").exit_code == 2
   })
+}
+
+test "a mistake gives its exercise's number, as names may be shared" with scenarios {
+  coils_at_318 = exercise("highway", 11, 40_000, 318).replace(`"A"`, `"Coils"`)
+  expect run_on_example_van([coils_at_318, coils_at_318]).exit_code == 0
+  expect run_on_example_van([coils_at_318, coils_at_318.replace("318", "700")]) == CommandResult {
+    exit_code: 2,
+    stderr: "axle-key: book.json: exercise 2 (Coils): pallet 1 is behind the trailer\n",
+  }
+
+  no_such_hole = exercise("highway", 16, 40_000, 318).replace(`"A"`, `"Paper"`)
+  expect run_on_example_van([no_such_hole, coils_at_318]) == CommandResult {
+    exit_code: 2,
+    stderr: "axle-key: book.json: exercise 1 (Paper): there's no hole 16, since the last is 15\n",
+  }
 }
 
 // An exercise whose pallets each have a weight, a center and a length.
@@ -405,7 +420,7 @@ test "pallets that don't fit mean that no key is printed" with scenarios {
     ),
   )
   expect run_on_example_van([machinery(), entry])
-    == CommandResult { exit_code: 2, stderr: "axle-key: book.json: exercise A: {message}\n" }
+    == CommandResult { exit_code: 2, stderr: "axle-key: book.json: exercise 2 (A): {message}\n" }
 }
 
 fn printed_reload(written: Str) -> Text { `{"reload": ` + written + `}` }

@@ -70,16 +70,16 @@ fn complaint(before: Str, after: Str) -> Text {
 }
 
 test "a mistake is refused, with where it is" {
-  expect complaint(`"rig": "van"`, `"rig": "bus"`) == "exercise A: there's no rig named bus"
+  expect complaint(`"rig": "van"`, `"rig": "bus"`) == "exercise 1 (A): there's no rig named bus"
   expect complaint(`"limits": "highway"`, `"limits": "city"`)
-    == "exercise A: there are no limits named city"
+    == "exercise 1 (A): there are no limits named city"
   expect complaint(`"hole": 3`, `"hole": 11`) == "accepted"
   expect complaint(`"hole": 3`, `"hole": 12`)
-    == "exercise A: there's no hole 12, since the last is 11"
+    == "exercise 1 (A): there's no hole 12, since the last is 11"
   expect complaint(`"hole": 3`, `"hole": 0`) == "line 7: exercises[0].hole: must be 1 to 10000"
   expect complaint(`"center_in": 636`, `"center_in": 637`)
-    == "exercise A: pallet 2 is behind the trailer"
-  expect complaint(`900`, `1000000000`) == "exercise A: the cargo is over a billion pounds"
+    == "exercise 1 (A): pallet 2 is behind the trailer"
+  expect complaint(`900`, `1000000000`) == "exercise 1 (A): the cargo is over a billion pounds"
   expect complaint(`900`, `-1`)
     == "line 7: exercises[0].pallets[0].weight_lb: must be 0 to 1000000000"
   expect complaint(`900`, `900.5`)
@@ -120,16 +120,16 @@ test "pallets are kept if they have lengths" {
 
 test "a mistake in the lengths is refused, with its exercise and pallets" {
   (before, after, message) = each(
-    (`72, "length_in": 48`, `72, "length_in": 49`, "exercise A: pallets 1 and 2 overlap"),
-    (`24,`, `23,`, "exercise A: pallet 1 overhangs an end of the trailer"),
+    (`72, "length_in": 48`, `72, "length_in": 49`, "exercise 1 (A): pallets 1 and 2 overlap"),
+    (`24,`, `23,`, "exercise 1 (A): pallet 1 overhangs an end of the trailer"),
     (
       `72, "length_in": 48`,
       `612, "length_in": 49`,
-      "exercise A: pallet 2 overhangs an end of the trailer",
+      "exercise 1 (A): pallet 2 overhangs an end of the trailer",
     ),
-    (`72,`, `700,`, "exercise A: pallet 2 overhangs an end of the trailer"),
-    (`72, "length_in": 48`, `72`, "exercise A: pallet 1 has a length, but pallet 2 doesn't"),
-    (`24, "length_in": 48`, `24`, "exercise A: pallet 2 has a length, but pallet 1 doesn't"),
+    (`72,`, `700,`, "exercise 1 (A): pallet 2 overhangs an end of the trailer"),
+    (`72, "length_in": 48`, `72`, "exercise 1 (A): pallet 1 has a length, but pallet 2 doesn't"),
+    (`24, "length_in": 48`, `24`, "exercise 1 (A): pallet 2 has a length, but pallet 1 doesn't"),
     (`48}`, `null}`, "line 7: exercises[0].pallets[0].length_in: is null"),
     (`48}`, `0}`, "line 7: exercises[0].pallets[0].length_in: must be 1 to 10000"),
     (`48}`, `10001}`, "line 7: exercises[0].pallets[0].length_in: must be 1 to 10000"),
@@ -156,7 +156,7 @@ test "a printed reload is kept as it was written, even if this truck doesn't hav
   no_pallets =
     workbook_of([`{"name": "A", "rig": "van", "limits": "none", "hole": 3, "pallets": []}`])
   expect read(with_reload(each(sample(), no_pallets), written)) fails BadWorkbook {
-    message: "exercise A: a printed reload needs pallets with lengths",
+    message: "exercise 1 (A): a printed reload needs pallets with lengths",
   }
 }
 
