@@ -38,6 +38,13 @@ pub fn read(source: Str) -> List<Exercise> {
     succeeds == every entry in workbook.exercises { is_usable(workbook, entry) }
   }
 
+  // A mistake in an exercise leads me to that exercise, whatever the others are named.
+  claim if json.decode_strict<Workbook>(source) returns workbook and fails BadWorkbook { message } {
+    any at, entry in workbook.exercises {
+      not is_usable(workbook, entry) and message.bytes.starts_with(heading(at + 1, entry.name))
+    }
+  }
+
   // It's strict because a misspelled limit would otherwise go unchecked.
   workbook = json.decode_strict<Workbook>(source) catch e { fail bad_json(source, e) }
   workbook.exercises.map(entry => workbook.exercise(entry))
@@ -142,6 +149,10 @@ spec fn is_usable(workbook: Workbook, entry: Entry) -> Bool {
     } else {
       entry.printed.reload is none
     }
+}
+
+spec fn heading(number: Int, name: [u8]) -> [u8] {
+  "exercise ".bytes + signed_decimal(number) + " (" + name + "): "
 }
 
 spec fn has_lengths(entry: Entry) -> Bool {
