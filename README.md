@@ -62,6 +62,13 @@ A group of axles is measured at its middle, and the *span* runs from the kingpin
 | | `recommended_hole` | right if it's any workable hole. `null` means "none", which is right if no hole works |
 | | `reload` | see "Reloading", below |
 
+A mistake in an exercise is reported with its number, counting from 1, and its name, which may be shared:
+
+    exercise 2 (Coils): pallet 1 is behind the trailer
+
+One that's found while the JSON is decoded gets its line and path instead, and there `exercises[0]` is
+the first.
+
 When all three axle loads are printed, each is first judged by itself. If the three, with those
 corrections made, add up to the truck's real total, the others stand. If not, each of the others that
 differs at all from the key's load is corrected too, whatever gross was printed, and even for centered
@@ -133,6 +140,8 @@ tested,** and that includes the table of loads, "Workable holes" and "Recommende
   - has a pallet behind the trailer, or over a billion pounds of cargo
   - has lengths on only some pallets, or has lengths and pallets that don't fit
   - has a printed reload and no lengths
+- The message for such a workbook begins with the number and name of an exercise that has one of those
+  mistakes. How it's then printed is only tested.
 - In every hole, the new axle loads add up to the total weight, in whole pounds.
 - Each load is less than a pound from the exact lever balance, and is rounded by the rule in NOTES.md.
   Working it out can't overflow.
@@ -186,7 +195,7 @@ one would stop the program with exit code 101, perhaps partway through the key.
   ends of every range.
 - Decoding the JSON: that no limit or printed answer is dropped, and that an unknown or repeated field,
   a number out of range or an impossible rig is refused.
-- The messages about mistakes in a workbook or a command line.
+- The rest of the messages about mistakes in a workbook or a command line.
 - That the program doesn't crash, with exit code 101, as it would if the search for a reload overflowed.
   That search is tried on the longest trailer and the heaviest weights.
 

@@ -20,6 +20,9 @@ pub type Exercise {
 
 pub data BadWorkbook { message: Text }
 
+// What's wrong with one exercise. `read` adds which one it is.
+data BadExercise { reason: Text }
+
 data Workbook is Json { rigs: Map<Text, Rig>, limits: Map<Text, Limits>, exercises: List<Entry> }
 
 // An exercise as it's written in the file.
@@ -47,7 +50,17 @@ pub fn read(source: Str) -> List<Exercise> {
 
   // It's strict because a misspelled limit would otherwise go unchecked.
   workbook = json.decode_strict<Workbook>(source) catch e { fail bad_json(source, e) }
-  workbook.exercises.map(entry => workbook.exercise(entry))
+
+  var exercises = List<Exercise>()
+  for at, entry in workbook.exercises {
+    exercise = workbook.exercise(entry) catch e {
+      fail BadWorkbook { message: "exercise {at + 1} ({entry.name}): {e.reason}" }
+    }
+
+    exercises.push(exercise)
+  }
+
+  exercises
 }
 
 fn bad_json(source: Str, error: json.Error) -> BadWorkbook {
@@ -63,25 +76,24 @@ fn Workbook.exercise(self, entry: Entry) -> Exercise {
   claim succeeds == is_usable(self, entry)
   claim if succeeds { is_as_written(self, entry, result) }
 
-  rig = @rigs.get(entry.rig) else fail entry.mistake("there's no rig named {entry.rig}")
-  limits =
-    @limits.get(entry.limits) else fail entry.mistake("there are no limits named {entry.limits}")
+  rig = @rigs.get(entry.rig) else fail mistake("there's no rig named {entry.rig}")
+  limits = @limits.get(entry.limits) else fail mistake("there are no limits named {entry.limits}")
 
   holes = rig.trailer.slider.holes
   if entry.hole > holes {
-    fail entry.mistake("there's no hole {entry.hole}, since the last is {holes}")
+    fail mistake("there's no hole {entry.hole}, since the last is {holes}")
   }
 
   pallets = entry.pallets_with_lengths(rig.trailer.length_in)
   if entry.pallets.find_where(pallet => pallet.center_in > rig.trailer.length_in) is some(at) {
-    fail entry.mistake("pallet {at + 1} is behind the trailer")
+    fail mistake("pallet {at + 1} is behind the trailer")
   }
 
   if pallets.is_empty() and entry.printed.reload is not none {
-    fail entry.mistake("a printed reload needs pallets with lengths")
+    fail mistake("a printed reload needs pallets with lengths")
   }
 
-  cargo = Cargo.of(entry.pallets) else fail entry.mistake("the cargo is over a billion pounds")
+  cargo = Cargo.of(entry.pallets) else fail mistake("the cargo is over a billion pounds")
   problem = Problem { rig, cargo, limits, hole: entry.hole }
   Exercise { name: entry.name, problem, pallets, printed: entry.printed }
 }
@@ -100,12 +112,12 @@ fn Entry.pallets_with_lengths(self, trailer_in: Length) -> List<Pallet> {
 
   with_length = @pallets.find_where(pallet => pallet.length_in is not none) else return []
   if @pallets.find_where(pallet => pallet.length_in is none) is some(without) {
-    fail @mistake("pallet {with_length + 1} has a length, but pallet {without + 1} doesn't")
+    fail mistake("pallet {with_length + 1} has a length, but pallet {without + 1} doesn't")
   }
 
   match layout.misfit(@pallets, trailer_in) {
-    some(:overhangs(pallet)) => fail @mistake("pallet {pallet} overhangs an end of the trailer")
-    some(:overlap(first, second)) => fail @mistake("pallets {first} and {second} overlap")
+    some(:overhangs(pallet)) => fail mistake("pallet {pallet} overhangs an end of the trailer")
+    some(:overlap(first, second)) => fail mistake("pallets {first} and {second} overlap")
     none => {}
   }
 
@@ -113,9 +125,7 @@ fn Entry.pallets_with_lengths(self, trailer_in: Length) -> List<Pallet> {
   @pallets
 }
 
-fn Entry.mistake(self, reason: Str) -> BadWorkbook {
-  BadWorkbook { message: "exercise {@name}: {reason}" }
-}
+fn mistake(reason: Str) -> BadExercise { BadExercise { reason } }
 
 // These are all of the workbook's exercises, in its order, and each is as it was written.
 pub spec fn is_read_from(source: Str, exercises: [Exercise]) -> Bool {
