@@ -626,6 +626,19 @@ test "the scale's line names each weight that it puts across a limit, either way
   )
 }
 
-test "--help lists --scale" with scenarios {
-  with_workbook([], () => { expect run_command("--help").stdout.contains("\n  --scale ") })
+test "help lists every option, and exits with 0" with scenarios {
+  help = """
+    usage: axle-key [options] WORKBOOK
+    Works out the axle loads and slider holes for each exercise, and rechecks its printed answers.
+      WORKBOOK   a JSON file of rigs, limits and exercises
+      --holes    also show the loads in every hole
+      --compare  also show the loads that the old mid-trailer calculation gives
+      --scale    also show the weights as a truck scale prints them, in steps of 20 lb
+      -h, --help
+
+    """
+  arguments = each("--help", "-h", "--scale book.json -h")
+  with_workbook([], () => {
+    expect run_command(arguments) == CommandResult { stdout: help }
+  })
 }

@@ -24,3 +24,11 @@ printf '\377' > binary
 expect_exit 2 "$PROGRAM" binary
 expect_exit 2 "$PROGRAM" /dev/null
 [ ! -c /dev/full ] || expect_exit 3 sh -c '"$PROGRAM" book.json > /dev/full'
+
+for option in --help -h; do
+  expect_exit 0 "$PROGRAM" "$option"
+  if [ -c /dev/full ]; then
+    expect_exit 3 sh -c '"$PROGRAM" "$1" > /dev/full' sh "$option"
+    grep -qF 'axle-key: output was lost: ' err
+  fi
+done
