@@ -155,6 +155,11 @@ fn main() -> u8 {
   claim after io.read_text(_, _) returned _ { workbook.read called }
   claim after cli.read<Options>(_, _, _, _, _) returned _ { io.read_text called }
   claim cli.read<Options>(_, _, _, _, _) called
+
+  // Whatever output is lost, the exit code is 3. So cli, which would choose its own, never prints.
+  claim if io.write_stdout failed _ { result == 3 }
+  claim before cli.read<Options>(_, _, _, _, prints_help) { not prints_help }
+  claim before cli.report(e) { e.reason is not :help }
   claim never uses Stdout except [print_key, cli.read, cli.report]
 
   // The exit code says whether any of the workbook's printed answers is wrong.
