@@ -23,6 +23,7 @@ None.
 13. Every weight on the scale's line is a multiple of 20 lb, and less than 20 lb from the key's own.
 14. `--scale` changes no other line of the key, and never the exit code.
 15. The scale's line names exactly those weights that it puts on the other side of a limit from the key.
+16. Help that can't be written gives the same exit code as a key that can't.
 
 ## Other rules
 - A value right at its limit passes.

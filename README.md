@@ -29,8 +29,8 @@ That prints three exercises, and this is the second:
 
 `--holes` adds the loads in every hole, `--compare` adds the old calculation's loads, and `--scale` adds
 the weights as a truck scale prints them. The exit code is 0 if nothing needs correcting, 1 if something
-does, 2 if the workbook or the command line can't be used, 3 if output was lost, and 101 if the C module
-gave a wrong answer.
+does, 2 if the workbook or the command line can't be used, 3 if output was lost, whether the key or the
+help, and 101 if the C module gave a wrong answer.
 
 A hole is *workable* if it meets every supplied limit, and the truck doesn't *tip*: no axle group lifts,
 and the trailer doesn't pull up on the fifth wheel. Limits are compared with the whole-pound loads that
@@ -187,8 +187,9 @@ one would stop the program with exit code 101, perhaps partway through the key.
     the mid-trailer assumption by the rule in NOTES.md.
 - The whole key
   - Unless output is lost, every exercise is printed once, in order, and then the number of wrong answers.
-    The exit code is 1 if there are any, and 0 if not. If a write fails, it's 3.
-  - Apart from `--help`, the exit code is never 0 or 1 unless the whole key was printed.
+    The exit code is 1 if there are any, and 0 if not.
+  - If a write of the key or the help fails, the exit code is 3.
+  - Unless help was asked for, the exit code is never 0 or 1 unless the whole key was printed.
 
 **Also only tested:**
 - That the C code passes its checks. The real code is tried on generated rigs and limits, and at the
@@ -196,6 +197,8 @@ one would stop the program with exit code 101, perhaps partway through the key.
 - Decoding the JSON: that no limit or printed answer is dropped, and that an unknown or repeated field,
   a number out of range or an impossible rig is refused.
 - The rest of the messages about mistakes in a workbook or a command line.
+- The help's text, and the message about lost output. The key and the help are each tried on a full disk,
+  a closed pipe, and a closed or read-only file.
 - That the program doesn't crash, with exit code 101, as it would if the search for a reload overflowed.
   That search is tried on the longest trailer and the heaviest weights.
 

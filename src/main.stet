@@ -135,6 +135,12 @@ spec fn total_wrong(exercises: [Exercise]) -> Int {
   )
 }
 
+fn print_help(lines: [LogLine]) {
+  io.write_stdout(lines.map(line => line.unquoted() + "\n").join(""))
+}
+
+fn report_lost_output(error: io.Error) -> u8 { io.report(3, "axle-key: output was lost: {error}") }
+
 fn main() -> u8 {
   // The key is for the workbook that the command line names, and waits until all of that is read.
   claim before print_key(exercises, _) {
@@ -160,29 +166,37 @@ fn main() -> u8 {
   claim if io.write_stdout failed _ { result == 3 }
   claim before cli.read<Options>(_, _, _, _, prints_help) { not prints_help }
   claim before cli.report(e) { e.reason is not :help }
-  claim never uses Stdout except [print_key, cli.read, cli.report]
+  claim never uses Stdout except [print_key, print_help, cli.read, cli.report]
 
   // The exit code says whether any of the workbook's printed answers is wrong.
   claim every print_key(exercises, _) returned _ {
     result == if total_wrong(exercises) > 0 { 1 } else { 0 }
   }
 
-  claim if result <= 1 { print_key returned _ }
+  claim if result <= 1 { print_key returned _ or print_help returned _ }
+  claim before print_help(_) {
+    any cli.read<Options>(_, _, _, _, _) failed e { e.reason is :help }
+  }
+
+  claim if print_help returned _ { result == 0 }
   claim if print_key failed _ { result == 3 }
   claim if workbook.read failed _ or io.read_text failed _ {
     result == 2 and print_key never called
   }
 
-  options = cli.read<Options>("axle-key") catch e { return cli.report(e) }
+  options = cli.read<Options>("axle-key", prints_help: false) catch e {
+    if e.reason is not :help { return cli.report(e) }
+    print_help(e.help) catch lost { return report_lost_output(lost) }
+    return 0
+  }
+
   source = io.read_text(options.workbook.path()) catch e { return io.report(2, "axle-key: {e}") }
   exercises = workbook.read(source) catch e {
     io.print_error("axle-key: {options.workbook}: {printf.replace_control_chars(e.message)}")
     return 2
   }
 
-  to_correct = print_key(exercises, options) catch e {
-    return io.report(3, "axle-key: output was lost: {e}")
-  }
+  to_correct = print_key(exercises, options) catch e { return report_lost_output(e) }
 
   if to_correct > 0 { 1 } else { 0 }
 }
