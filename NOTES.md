@@ -41,7 +41,6 @@ None.
 - If several pallets don't fit, the message names just the first that overhangs, or else the first
   that overlaps an earlier one, and that one. If only some have lengths, it names the first with a
   length and the first without.
-- A reload only has to fit once it's made. Nothing checks that a pallet can get to its new place.
 - The pallet that's taken off may be the only one.
 - The last hole and the body's center have to be on the trailer, and the fifth wheel within a
   wheelbase of the drive axles.

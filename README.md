@@ -127,6 +127,13 @@ right at its limit passes, and one with no limit is never named. A drive load of
 
     On the scale: steer 11,820, drive 34,000, trailer 26,880, gross 72,700 (on the wrong side of the limit: drive)
 
+## Good to know
+- "Workable" and "legal" mean only the limits that you supplied, and that the truck doesn't tip. There's no
+  least weight on the fifth wheel.
+- Nothing checks that a moved pallet can get past the others.
+- The old loads from `--compare` can miss the gross by a pound.
+- A reload on a slider with thousands of holes can take over a minute.
+
 ## What's proved, and what isn't
 The proofs start once the workbook's JSON is decoded. They cover the answers that are worked out, and the
 text of the "Reload", "On the scale" and "Correct" lines. **How the other lines show those answers is only
