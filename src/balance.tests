@@ -1,9 +1,9 @@
 import ./old_module { OldModule }
-import ./samples { cargo_of, van }
+import ./samples { cargo_of, simple_van }
 import ./truck { Slider, Tractor, Trailer }
 
 fn van_loads(pallets: [(Pounds, Inches)]) -> (Int, Int, Int) {
-  loads = axle_loads(van, cargo_of(pallets), 400)
+  loads = axle_loads(simple_van, cargo_of(pallets), 400)
   (loads.steer_lb, loads.drive_lb, loads.trailer_lb)
 }
 
@@ -21,7 +21,7 @@ test van_loads {
 }
 
 test "a fifth wheel behind the drive axles takes weight off the steer axle" {
-  rig = Rig { ..van, tractor: Tractor { ..van.tractor, fifth_wheel_in: -10 } }
+  rig = Rig { ..simple_van, tractor: Tractor { ..simple_van.tractor, fifth_wheel_in: -10 } }
   expect axle_loads(rig, cargo_of([]), 400)
     == Loads { steer_lb: 9850, drive_lb: 11_150, trailer_lb: 11_000 }
 }
@@ -75,7 +75,11 @@ test "the old and new loads agree for centered cargo on any rig" (
 test "the old and new loads agree for centered cargo in every hole of the van" {
   for hole in 1..=11 {
     for weight_lb in 40_000..40_400 {
-      expect_old_and_new_agree(van, cargo_of([(weight_lb, 318)]), van.trailer.span_in(hole))
+      expect_old_and_new_agree(
+        simple_van,
+        cargo_of([(weight_lb, 318)]),
+        simple_van.trailer.span_in(hole),
+      )
     }
   }
 }

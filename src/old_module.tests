@@ -2,19 +2,19 @@
 
 import sim
 import tasks
-import ./samples { highway, van }
+import ./samples { highway, simple_van }
 import ./truck { Trailer }
 
 test "the old calculation puts all cargo in the middle of the trailer" {
   // The trailer's axles take (40,000 × 282 + 10,000 × 280) / 400 = 35,200 lb. That leaves 14,800 lb
   // on the kingpin, and a twentieth of it goes to the steer axle.
-  expect OldModule.mid_trailer_loads(van, 400, 40_000)
+  expect OldModule.mid_trailer_loads(simple_van, 400, 40_000)
     == Loads { steer_lb: 10_740, drive_lb: 22_060, trailer_lb: 39_200 }
 }
 
 test "the old loads can miss the total, since each is rounded by itself" {
   // 12 lb of cargo divides into 0.177, 3.363 and 8.46, which all round down.
-  expect OldModule.mid_trailer_loads(van, 400, 12).gross_lb() == 32_011
+  expect OldModule.mid_trailer_loads(simple_van, 400, 12).gross_lb() == 32_011
 }
 
 test "a value right at its limit passes, and one more doesn't" {
@@ -52,7 +52,7 @@ test "the old calculation gives the answer that's claimed of it" (
 
 test "an old load that's a pound or more from the exact one is refused" {
   exact = Loads { steer_lb: 10_740, drive_lb: 22_060, trailer_lb: 39_200 }
-  expect is_mid_trailer(van, 400, 40_000, exact)
+  expect is_mid_trailer(simple_van, 400, 40_000, exact)
 
   off = each(-1, 1, 900_000_000_000_000)
   wrong = each(
@@ -60,12 +60,12 @@ test "an old load that's a pound or more from the exact one is refused" {
     Loads { ..exact, drive_lb: exact.drive_lb + off },
     Loads { ..exact, trailer_lb: exact.trailer_lb + off },
   )
-  expect not is_mid_trailer(van, 400, 40_000, wrong)
+  expect not is_mid_trailer(simple_van, 400, 40_000, wrong)
 }
 
 test "the middle of a trailer may be on a half inch" {
   // That half inch moves 40,000 × 0.5 / 400 = 50 lb to the trailer's axles.
-  rig = Rig { ..van, trailer: Trailer { ..van.trailer, length_in: 637 } }
+  rig = Rig { ..simple_van, trailer: Trailer { ..simple_van.trailer, length_in: 637 } }
   expect OldModule.mid_trailer_loads(rig, 400, 40_000).trailer_lb == 39_250
 }
 
@@ -78,7 +78,7 @@ fn panics(call: fn()) -> Bool {
 test "a wrong load from C stops its caller" {
   wrong = Loads { steer_lb: 10_740, drive_lb: 22_061, trailer_lb: 39_200 }
   OldModule.mid_trailer_loads.answer_next(wrong)
-  expect panics(() => { _ = OldModule.mid_trailer_loads(van, 400, 40_000) })
+  expect panics(() => { _ = OldModule.mid_trailer_loads(simple_van, 400, 40_000) })
 }
 
 test "a limit that C misses stops its caller" {

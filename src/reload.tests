@@ -1,11 +1,11 @@
-import ./samples { pallets_of, van }
+import ./samples { pallets_of, simple_van }
 import ./truck { Length, Limits, Pounds }
 
 // Takes each pallet's weight, center and length. The van's axles are in hole 1.
 fn remedy_for(load: [(Pounds, Inches, Length)], limits: Limits) -> Remedy? {
   pallets = pallets_of(load)
   cargo = Cargo.of(pallets) else panic("a test's cargo isn't too heavy")
-  find(Problem { rig: van, cargo, limits, hole: 1 }, pallets)
+  find(Problem { rig: simple_van, cargo, limits, hole: 1 }, pallets)
 }
 
 // Only hole 1 is allowed. There the trailer's axles carry 11,000 lb of the empty van, and 10 lb for

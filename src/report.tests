@@ -1,4 +1,4 @@
-import ./samples { cargo_of, van }
+import ./samples { cargo_of, simple_van }
 
 test hole_list {
   []              => "none"
@@ -9,7 +9,13 @@ test hole_list {
 
 // Returns whether a correction blames the old calculation. The real drive load is 24,150 lb.
 fn blames(printed_lb: Int, old_lb: Int) -> Bool {
-  problem = Problem { rig: van, cargo: cargo_of([(40_000, 296)]), limits: Limits {}, hole: 1 }
+  problem = Problem {
+    rig: simple_van,
+    cargo: cargo_of([(40_000, 296)]),
+    limits: Limits {},
+    hole: 1,
+  }
+
   solution = slider.solve(problem)
   old_loads = Loads { ..solution.given.loads, drive_lb: old_lb }
   wrong = Printed { drive_lb: printed_lb }

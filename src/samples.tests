@@ -1,10 +1,11 @@
-// A rig and limits that the tests share. The rig's numbers are easy to work by hand.
+// Rigs, limits and cargo that the tests share.
 
 import ./balance { Cargo, Pallet }
 import ./truck { Inches, Length, Limits, Pounds, Rig, Slider, Tractor, Trailer }
 
-// A 53-foot van that weighs 32,000 lb empty. Its span runs from 400 to 500 inches.
-pub const van = Rig {
+// A 53-foot van whose numbers are easy to work by hand. It weighs 32,000 lb empty, and its span
+// runs from 400 to 500 inches.
+pub const simple_van = Rig {
   tractor: Tractor { steer_lb: 10_000, drive_lb: 8000, wheelbase_in: 200, fifth_wheel_in: 10 },
   trailer: Trailer {
     length_in: 636,
@@ -33,7 +34,8 @@ pub fn pallets_of(pallets: [(Pounds, Inches, Length)]) -> List<Pallet> {
   pallets.map(((weight_lb, center_in, length_in)) => Pallet { weight_lb, center_in, length_in })
 }
 
-// A workbook in which "van" and "highway" are those above. Its exercises begin on line 7.
+// A workbook in which "van" is the simple van and "highway" is as above. Its exercises begin on
+// line 7.
 pub fn workbook_of(exercises: [Str]) -> Text {
   head = [
     `{"rigs": {"van": {`,

@@ -1,4 +1,4 @@
-import ./samples { cargo_of, highway, van }
+import ./samples { cargo_of, highway, simple_van }
 import ./truck { Inches, Limits, Pounds }
 
 test "just the numbers whose product is below the bound are kept" {
@@ -10,7 +10,7 @@ test "just the numbers whose product is below the bound are kept" {
 }
 
 fn on_the_van(cargo: balance.Cargo, limits: Limits) -> Run {
-  holes_to_try(Problem { rig: van, cargo, limits, hole: 1 })
+  holes_to_try(Problem { rig: simple_van, cargo, limits, hole: 1 })
 }
 
 test "each limit, and tipping, shortens the list" {

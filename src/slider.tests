@@ -1,4 +1,4 @@
-import ./samples { cargo_of, highway, van }
+import ./samples { cargo_of, highway, simple_van }
 import ./truck { Inches, Pounds, Tractor, Trailer }
 
 // Returns the workable holes and the recommended one.
@@ -6,7 +6,7 @@ fn advice(
   pallet: (Pounds, Inches),
   limits: Limits,
   hole: Hole,
-  rig: Rig = van,
+  rig: Rig = simple_van,
 ) -> (List<Hole>, Hole?) {
   solution = solve(Problem { rig, cargo: cargo_of([pallet]), limits, hole })
   (solution.workable_holes(), solution.recommended?.hole)
@@ -44,11 +44,11 @@ test "a hole in which the trailer tips backward isn't workable, even with no lim
 }
 
 test "a hole that lifts an axle isn't workable" {
-  kingpin_far_back = Trailer { ..van.trailer, kingpin_in: 136 }
-  expect advice((36_000, 36), Limits {}, 1, Rig { ..van, trailer: kingpin_far_back })
+  kingpin_far_back = Trailer { ..simple_van.trailer, kingpin_in: 136 }
+  expect advice((36_000, 36), Limits {}, 1, Rig { ..simple_van, trailer: kingpin_far_back })
     == ([6, 7, 8, 9, 10, 11], 6)
 
-  fifth_wheel_far_back = Tractor { ..van.tractor, fifth_wheel_in: -100 }
-  expect advice(load, Limits {}, 11, Rig { ..van, tractor: fifth_wheel_far_back })
+  fifth_wheel_far_back = Tractor { ..simple_van.tractor, fifth_wheel_in: -100 }
+  expect advice(load, Limits {}, 11, Rig { ..simple_van, tractor: fifth_wheel_far_back })
     == ([1, 2, 3, 4, 5], 5)
 }

@@ -1,4 +1,4 @@
-import ./samples { cargo_of, highway, pallets_of, van, workbook_of }
+import ./samples { cargo_of, highway, pallets_of, simple_van, workbook_of }
 
 fn sample() -> Text {
   workbook_of([
@@ -9,8 +9,9 @@ fn sample() -> Text {
 
 test "an exercise gets the rig and the limits that it names" {
   cargo = cargo_of([(900, 24), (700, 636)])
-  expect read(sample())
-    == [Exercise { name: "A", problem: Problem { rig: van, cargo, limits: highway, hole: 3 } }]
+  expect read(sample()) == [
+    Exercise { name: "A", problem: Problem { rig: simple_van, cargo, limits: highway, hole: 3 } },
+  ]
 }
 
 test "each exercise keeps its own limits, hole, pallets and answers, in the workbook's order" {
@@ -20,8 +21,8 @@ test "each exercise keeps its own limits, hole, pallets and answers, in the work
     `{"name": "A", "rig": "van", "limits": "highway", "hole": 1,`
       + `"pallets": [{"weight_lb": 900, "center_in": 0}]}`,
   ])
-  empty = Problem { rig: van, cargo: cargo_of([]), limits: Limits {}, hole: 11 }
-  loaded = Problem { rig: van, cargo: cargo_of([(900, 0)]), limits: highway, hole: 1 }
+  empty = Problem { rig: simple_van, cargo: cargo_of([]), limits: Limits {}, hole: 11 }
+  loaded = Problem { rig: simple_van, cargo: cargo_of([(900, 0)]), limits: highway, hole: 1 }
   expect read(book) == [
     Exercise { name: "B", problem: empty, printed: Printed { legal: false } },
     Exercise { name: "A", problem: loaded },
