@@ -1,8 +1,24 @@
 // These tests run the real main, with the real C module, on a simulated machine.
 import json
 import server/scenarios { CommandResult, run_command, write_file }
+import ./end_to_end/exercises { Entry, workbook_with }
 import ./samples { pallets_of, workbook_of }
 import ./truck { Inches, Length, Pounds }
+
+// Runs the program where the only file is book.json, which holds `workbook`.
+pub fn run_main(workbook: Str, arguments: Str) -> CommandResult {
+  var run = CommandResult {}
+  scenarios.run(main, autostart: false, () => {
+    write_file("book.json", workbook)
+    run = run_command(arguments)
+  })
+
+  run
+}
+
+pub fn run_exercises(exercises: [Entry], options: Str = "") -> CommandResult {
+  run_main(workbook_with(exercises), "{options} book.json")
+}
 
 // An exercise on the van, with one pallet. `more` is any further fields.
 fn exercise(limits: Str, hole: Int, weight_lb: Int, center_in: Int, more: Str = "") -> Text {
@@ -61,40 +77,6 @@ fn corrections_in(run: CommandResult) -> List<Text> {
   expect run.stdout.contains(", {lines.size.with_noun("printed answer")} to correct. ")
   expect run.exit_code == if lines.is_empty() { 0 } else { 1 }
   lines
-}
-
-test "the key gives loads, workable holes and a recommendation" with scenarios {
-  key = """
-    A
-      In hole 1: over a limit
-        steer    10,850 lb  limit 12,000
-        drive    24,150 lb  limit 34,000
-        trailer  37,000 lb  limit 34,000  over by 3,000
-        gross    72,000 lb  limit 80,000
-        span        400 in
-      Workable holes: 5 to 11
-      Recommended: slide the axles back to hole 5 (steer 11,000, drive 27,000, trailer 34,000)
-
-    1 exercise, 0 printed answers to correct. The rounding allowance is 1 lb on each axle group.
-
-    """
-  with_workbook([exercise("highway", 1, 40_000, 296)], () => {
-    expect run_command("book.json") == CommandResult { stdout: key }
-  })
-}
-
-test "each verdict and each kind of advice" with scenarios {
-  (entry, verdict, advice) = each(
-    (exercise("highway", 6, 40_000, 296), "workable", "stay in hole 6"),
-    (exercise("highway", 11, 40_000, 236), "over a limit", "slide the axles forward to hole 8"),
-    (exercise("highway", 6, 48_001, 296), "over a limit", "take weight off"),
-    (exercise("highway", 6, 40_000, 600), "over a limit, and tips", "none, as sliding"),
-    (exercise("none", 4, 10_000, 636), "tips", "slide the axles back to hole 5"),
-  )
-  with_workbook([entry], () => {
-    key = run_command("book.json").stdout
-    expect key.contains(": {verdict}\n") and key.contains("Recommended: {advice}")
-  })
 }
 
 test "each wrong printed answer is corrected" with scenarios {
@@ -241,14 +223,6 @@ test "corrections stay with their exercise, and are counted over the whole workb
   })
 }
 
-test "a workbook with no exercises has nothing to correct" with scenarios {
-  with_workbook([], () => {
-    run = run_command("book.json")
-    expect run.exit_code == 0
-      and run.stdout.starts_with("0 exercises, 0 printed answers to correct.")
-  })
-}
-
 test "the old module's answers stand for centered cargo, unless all three miss the total"
     with scenarios {
   // The new drive load is 10,854.
@@ -264,28 +238,6 @@ test "the old module's answers stand for centered cargo, unless all three miss t
   with_workbook([exercise("highway", 1, 12, 318, three)], () => {
     expect corrections_in(run_command("book.json"))
       == ["drive: printed 10,853, should be 10,854 (so that the loads add up)"]
-  })
-}
-
-test "--compare shows the old loads, and --holes shows every hole" with scenarios {
-  first_rows = """
-      In every hole:
-        hole  span   steer   drive  trailer
-           1   400  10,850  24,150   37,000  over a limit
-    """
-  with_workbook([exercise("highway", 1, 40_000, 296)], () => {
-    compared = run_command("--compare book.json").stdout
-    expect compared.contains("\n  Old calculation: steer 10,740, drive 22,060, trailer 39,200\n")
-
-    key = run_command("--holes book.json").stdout
-    expect key.contains(first_rows)
-    expect key.contains("\n      11   500  11,180  30,420   30,400  workable\n\n")
-  })
-}
-
-test "a name can't break the key's lines, or control the terminal" with scenarios {
-  with_workbook([exercise("none", 1, 0, 0).replace(`"A"`, `"A\n\u001b"`)], () => {
-    expect run_command("book.json").stdout.starts_with("A\u{fffd}\u{fffd}\n")
   })
 }
 

@@ -1,0 +1,68 @@
+// Builds the workbooks that the end-to-end tests run, and reads the keys that they get.
+
+import json
+import server/scenarios { CommandResult }
+import ../balance { Pallet }
+import ../samples { highway }
+import ../truck { Hole, Inches, Length, Limits, Pounds, Rig, Slider, Tractor, Trailer }
+
+// The rig in examples/workbook.json.
+pub const example_van = Rig {
+  tractor: Tractor { steer_lb: 10_400, drive_lb: 8200, wheelbase_in: 230, fifth_wheel_in: 12 },
+  trailer: Trailer {
+    length_in: 636,
+    kingpin_in: 36,
+    body_lb: 10_500,
+    body_center_in: 310,
+    slider: Slider { weight_lb: 3500, first_hole_in: 420, spacing_in: 6, holes: 15 },
+  },
+}
+
+// An exercise to write in a workbook. It holds its own rig and limits, so a test varies one by
+// `Entry { ..other, rig }`.
+pub data Entry {
+  name: Text = "A",
+  rig: Rig,
+  limits: Limits,
+  hole: Hole,
+  pallets: List<Pallet>,
+  printed: Text? = none,  // as JSON
+}
+
+pub fn exercise(rig: Rig, hole: Hole, pallets: [Pallet], limits: Limits = highway) -> Entry {
+  Entry { rig, limits, hole, pallets }
+}
+
+pub fn pallet(weight_lb: Pounds, center_in: Inches, length_in: Length? = none) -> Pallet {
+  Pallet { weight_lb, center_in, length_in }
+}
+
+pub fn Entry.printing(self, printed: Str) -> Entry { Entry { ..self, printed } }
+
+// Each exercise's rig and limits are named by its position.
+pub fn workbook_with(exercises: [Entry]) -> Text {
+  var rigs = Map<Text, Rig>(), limits = Map<Text, Limits>(), entries = List<Text>()
+  for at, entry in exercises {
+    rigs["{at}"] = entry.rig
+    limits["{at}"] = entry.limits
+    var fields: List<(Str, Text)> = [
+      ("name", json.encode(entry.name)),
+      ("rig", json.encode("{at}")),
+      ("limits", json.encode("{at}")),
+      ("hole", json.encode(entry.hole)),
+      ("pallets", json.encode(entry.pallets)),
+    ]
+    if entry.printed is some(printed) { fields.push(("printed", printed)) }
+    entries.push(json_object(fields))
+  }
+
+  json_object([
+    ("rigs", json.encode(rigs)),
+    ("limits", json.encode(limits)),
+    ("exercises", "[{entries.join(",\n")}]"),
+  ])
+}
+
+fn json_object(fields: [(Str, Text)]) -> Text {
+  `{` + fields.map(((name, value)) => "\"{name}\": {value}").join(", ") + `}`
+}
