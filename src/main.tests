@@ -1,7 +1,7 @@
 // These tests run the real main, with the real C module, on a simulated machine.
 import json
 import server/scenarios { CommandResult, run_command, write_file }
-import ./end_to_end/exercises { Entry, workbook_with }
+import ./end_to_end/exercises { Entry, corrections_in, workbook_with }
 import ./samples { pallets_of, workbook_of }
 import ./truck { Inches, Length, Pounds }
 
@@ -71,174 +71,12 @@ fn run_on_example_van(
   run
 }
 
-// Returns a run's corrections, and checks that its count and exit code go by them.
-fn corrections_in(run: CommandResult) -> List<Text> {
-  lines = run.stdout.lines().filter_map(line => copy try line.strip_prefix("  Correct "))
-  expect run.stdout.contains(", {lines.size.with_noun("printed answer")} to correct. ")
-  expect run.exit_code == if lines.is_empty() { 0 } else { 1 }
-  lines
-}
-
-test "each wrong printed answer is corrected" with scenarios {
-  // The drive load is the old module's for this cargo, and the others are slips.
-  printed = `, "printed": {"steer_lb": 10580, "drive_lb": 22060, "trailer_lb": 3700,`
-    + `"gross_lb": 72001, "legal": true, "workable_holes": [4, 1, 2, 2], "recommended_hole": 1}`
-  ending = """
-      Correct steer: printed 10,580, should be 10,850
-      Correct drive: printed 22,060, should be 24,150 (it took the cargo to be mid-trailer)
-      Correct trailer: printed 3,700, should be 37,000
-      Correct gross: printed 72,001, should be 72,000
-      Correct legal: printed yes, should be no
-      Correct workable holes: printed 1 to 2, 4, should be 5 to 11
-      Correct recommended hole: printed 1, should be 5
-
-    1 exercise, 7 printed answers to correct. The rounding allowance is 1 lb on each axle group.
-
-    """
-  with_workbook([exercise("highway", 1, 40_000, 296, printed)], () => {
-    run = run_command("book.json")
-    expect run.exit_code == 1 and run.stdout.ends_with(ending)
-  })
-}
-
-test "three printed loads can't hide that the truck is over its gross limit" with scenarios {
-  // Each is within the allowance, but they add up to 79,998.
-  printed = `, "printed": {"steer_lb": 11799, "drive_lb": 33623, "trailer_lb": 34576}`
-  key = """
-    A
-      In hole 11: over a limit
-        steer    11,800 lb  limit 12,000
-        drive    33,624 lb  limit 34,000
-        trailer  34,577 lb  limit 34,000  over by 577
-        gross    80,001 lb  limit 80,000  over by 1
-        span        480 in
-      Workable holes: none
-      Recommended: take weight off
-      Correct steer: printed 11,799, should be 11,800 (so that the loads add up)
-      Correct drive: printed 33,623, should be 33,624 (so that the loads add up)
-      Correct trailer: printed 34,576, should be 34,577 (so that the loads add up)
-
-    1 exercise, 3 printed answers to correct. The rounding allowance is 1 lb on each axle group.
-
-    """
-  expect run_on_example_van([exercise("highway", 11, 47_401, 290, printed)])
-    == CommandResult { exit_code: 1, stdout: key }
-}
-
-// An exercise with the pallets of the example's first, whose weight is centered.
-fn coils(hole: Int, printed: Str) -> Text {
-  exercise("highway", hole, 20_000, 218, `, "printed": ` + printed)
-    .replace("}]", `}, {"weight_lb": 20000, "center_in": 418}]`)
-}
-
 // An exercise with the pallets of the example's second. Its loads are 11,896, 35,377 and 25,327 lb.
 fn paper(printed: Str) -> Text {
   exercise("highway", 11, 15_000, 96, `, "printed": ` + printed).replace(
     "}]",
     `}, {"weight_lb": 15000, "center_in": 240}, {"weight_lb": 10000, "center_in": 400}]`,
   )
-}
-
-test "a load that's corrected for the total doesn't blame the old calculation" with scenarios {
-  centered =
-    coils(10, `{"steer_lb": 11476, "drive_lb": 27756, "trailer_lb": 33367, "gross_lb": 72600}`)
-  printed = `, "printed": {"steer_lb": 10657, "drive_lb": 12863, "trailer_lb": 10079}`
-  nearly_centered = exercise("highway", 11, 1000, 317, printed)
-  expect corrections_in(run_on_example_van([centered, nearly_centered])) == [
-    "drive: printed 27,756, should be 27,757 (so that the loads add up)",
-    "drive: printed 12,863, should be 12,864 (so that the loads add up)",
-  ]
-}
-
-test "loads keep their allowance if they add up, or if one isn't printed" with scenarios {
-  // The key's loads are 11,496, 28,110 and 32,994 lb.
-  run = run_on_example_van([
-    coils(11, `{"steer_lb": 11497, "drive_lb": 28109, "trailer_lb": 32994}`),
-    coils(11, `{"steer_lb": 11497, "drive_lb": 28111, "gross_lb": 72600}`),
-    coils(11, `{"steer_lb": 11497, "drive_lb": 28109, "trailer_lb": 32994, "gross_lb": 72601}`),
-  ])
-  expect corrections_in(run) == ["gross: printed 72,601, should be 72,600"]
-}
-
-test "the loads are added up after the wrong ones are corrected" with scenarios {
-  adds_up_before = paper(`{"steer_lb": 11897, "drive_lb": 35877, "trailer_lb": 24826}`)
-  expect corrections_in(run_on_example_van([adds_up_before])) == [
-    "steer: printed 11,897, should be 11,896 (so that the loads add up)",
-    "drive: printed 35,877, should be 35,377",
-    "trailer: printed 24,826, should be 25,327",
-  ]
-
-  adds_up_after = paper(`{"steer_lb": 11897, "drive_lb": 35376, "trailer_lb": 25237}`)
-  expect corrections_in(run_on_example_van([adds_up_after]))
-    == ["trailer: printed 25,237, should be 25,327"]
-}
-
-test "correcting a load that's across its limit can upset the total" with scenarios {
-  printed =
-    `, "printed": {"steer_lb": 11573, "drive_lb": 34001, "trailer_lb": 30628, "legal": false}`
-  run = run_on_example_van([exercise("highway", 6, 43_602, 250, printed)], fifth_wheel_in: 10)
-  expect corrections_in(run) == [
-    "drive: printed 34,001, should be 34,000",
-    "trailer: printed 30,628, should be 30,629 (so that the loads add up)",
-    "legal: printed no, should be yes",
-  ]
-}
-
-test "a printed answer that no hole works is corrected when one does" with scenarios {
-  no_hole = `, "printed": {"recommended_hole": null}`
-  exercises = [
-    exercise("highway", 1, 40_000, 296, no_hole),
-    exercise("highway", 6, 48_001, 296, no_hole),
-  ]
-  with_workbook(exercises.map(entry => entry[..]), () => {
-    run = run_command("book.json")
-    parts = run.stdout.split_text("\n\n").list()
-    expect run.exit_code == 1 and parts.size == 3
-    expect parts[0].ends_with("\n  Correct recommended hole: printed none, should be 5")
-    expect parts[1].ends_with("take weight off")
-    expect parts[2].starts_with("2 exercises, 1 printed answer to correct. ")
-  })
-}
-
-test "corrections stay with their exercise, and are counted over the whole workbook"
-    with scenarios {
-  // The same answer is wrong in hole 1 and right in hole 6. The last exercise needs no correcting.
-  legal = `, "printed": {"legal": true}`
-  exercises = [
-    exercise("highway", 1, 40_000, 296, legal),
-    exercise("highway", 6, 48_001, 296, `, "printed": {"gross_lb": 80000, "recommended_hole": 6}`),
-    exercise("highway", 6, 40_000, 296, legal),
-  ]
-  with_workbook(exercises.map(entry => entry[..]), () => {
-    run = run_command("book.json")
-    parts = run.stdout.split_text("\n\n").list()
-    expect run.exit_code == 1 and parts.size == 4
-    expect parts[0].ends_with("34,000)\n  Correct legal: printed yes, should be no")
-    expect parts[1].ends_with(
-      "take weight off\n  Correct gross: printed 80,000, should be 80,001\n"
-        + "  Correct recommended hole: printed 6, should be none"
-    )
-    expect parts[2].ends_with("stay in hole 6")
-    expect parts[3].starts_with("3 exercises, 3 printed answers to correct. ")
-  })
-}
-
-test "the old module's answers stand for centered cargo, unless all three miss the total"
-    with scenarios {
-  // The new drive load is 10,854.
-  two = `, "printed": {"steer_lb": 10150, "drive_lb": 10853}`
-  with_workbook([exercise("highway", 1, 12, 318, two)], () => {
-    run = run_command("book.json")
-    expect run.exit_code == 0
-      and run.stdout.contains("10,854")
-      and not run.stdout.contains("Correct")
-  })
-
-  three = `, "printed": {"steer_lb": 10150, "drive_lb": 10853, "trailer_lb": 11008}`
-  with_workbook([exercise("highway", 1, 12, 318, three)], () => {
-    expect corrections_in(run_command("book.json"))
-      == ["drive: printed 10,853, should be 10,854 (so that the loads add up)"]
-  })
 }
 
 test "a blank limit is refused, and isn't taken as no limit" with scenarios {

@@ -4,7 +4,7 @@ import json
 import server/scenarios { CommandResult }
 import ../balance { Pallet }
 import ../samples { highway }
-import ../truck { Hole, Inches, Length, Limits, Pounds, Rig, Slider, Tractor, Trailer }
+import ../truck { Hole, Inches, Length, Limits, Offset, Pounds, Rig, Slider, Tractor, Trailer }
 
 // The rig in examples/workbook.json.
 pub const example_van = Rig {
@@ -39,6 +39,21 @@ pub fn pallet(weight_lb: Pounds, center_in: Inches, length_in: Length? = none) -
 
 pub fn Entry.printing(self, printed: Str) -> Entry { Entry { ..self, printed } }
 
+pub fn Entry.with_fifth_wheel(self, fifth_wheel_in: Offset) -> Entry {
+  Entry { ..self, rig: Rig { ..@rig, tractor: Tractor { ..@rig.tractor, fifth_wheel_in } } }
+}
+
+// The example's first exercise, whose weight is centered. Its loads are 11,496, 28,110 and 32,994
+// lb.
+pub fn coils() -> Entry {
+  exercise(example_van, 11, [pallet(20_000, 218), pallet(20_000, 418)])
+}
+
+// The example's second exercise. Its loads are 11,896, 35,377 and 25,327 lb.
+pub fn paper() -> Entry {
+  exercise(example_van, 11, [pallet(15_000, 96), pallet(15_000, 240), pallet(10_000, 400)])
+}
+
 // Each exercise's rig and limits are named by its position.
 pub fn workbook_with(exercises: [Entry]) -> Text {
   var rigs = Map<Text, Rig>(), limits = Map<Text, Limits>(), entries = List<Text>()
@@ -65,4 +80,17 @@ pub fn workbook_with(exercises: [Entry]) -> Text {
 
 fn json_object(fields: [(Str, Text)]) -> Text {
   `{` + fields.map(((name, value)) => "\"{name}\": {value}").join(", ") + `}`
+}
+
+// Returns a run's corrections, and checks that its count and exit code go by them.
+pub fn corrections_in(run: CommandResult) -> List<Text> {
+  lines = lines_after("  Correct ", run)
+  expect run.stdout.contains(", {lines.size.with_noun("printed answer")} to correct. ")
+  expect run.exit_code == if lines.is_empty() { 0 } else { 1 }
+  lines
+}
+
+// Returns the rest of each line of the key that begins with `start`.
+pub fn lines_after(start: Str, run: CommandResult) -> List<Text> {
+  run.stdout.lines().filter_map(line => copy try line.strip_prefix(start))
 }
