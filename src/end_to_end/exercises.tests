@@ -54,6 +54,12 @@ pub fn paper() -> Entry {
   exercise(example_van, 11, [pallet(15_000, 96), pallet(15_000, 240), pallet(10_000, 400)])
 }
 
+// The example's third exercise, in which no hole works until a pallet is moved.
+pub fn machinery() -> Entry {
+  short_span = Limits { ..highway, gross_lb: none, span_in: 456 }
+  exercise(example_van, 3, [pallet(12_000, 120, 96), pallet(24_000, 500, 120)], short_span)
+}
+
 // Each exercise's rig and limits are named by its position.
 pub fn workbook_with(exercises: [Entry]) -> Text {
   var rigs = Map<Text, Rig>(), limits = Map<Text, Limits>(), entries = List<Text>()
