@@ -64,6 +64,13 @@ test "a limit is refused or kept as it was written, and never dropped" {
   expect json.encode(exercises[0].problem.limits) == written
 }
 
+test "limits may be written in any order" {
+  backward = `{"gross_lb": 4, "trailer_lb": 3, "drive_lb": 2, "steer_lb": 1}`
+  book = sample().replace(`"none": {}`, `"none": ` + backward)
+  expect read(book.replace(`"limits": "highway"`, `"limits": "none"`))[0].problem.limits
+    == Limits { steer_lb: 1, drive_lb: 2, trailer_lb: 3, gross_lb: 4 }
+}
+
 // Returns what's said of the sample after one change.
 fn complaint(before: Str, after: Str) -> Text {
   _ = read(sample().replace(before, after)) catch e { return e.message }

@@ -43,6 +43,11 @@ pub fn Entry.with_fifth_wheel(self, fifth_wheel_in: Offset) -> Entry {
   Entry { ..self, rig: Rig { ..@rig, tractor: Tractor { ..@rig.tractor, fifth_wheel_in } } }
 }
 
+pub fn Entry.with_slider(self, spacing_in: Length, holes: Hole) -> Entry {
+  slider = Slider { ..@rig.trailer.slider, spacing_in, holes }
+  Entry { ..self, rig: Rig { ..@rig, trailer: Trailer { ..@rig.trailer, slider } } }
+}
+
 // The example's first exercise, whose weight is centered. Its loads are 11,496, 28,110 and 32,994
 // lb.
 pub fn coils() -> Entry {
