@@ -140,3 +140,52 @@ test "the old module's answers stand for centered cargo, unless all three miss t
   expect corrections_in(run_exercises([centered.printing(three)]))
     == ["drive: printed 10,853, should be 10,854 (so that the loads add up)"]
 }
+
+test "printed holes may be in any order, and any workable one may be recommended" with scenarios {
+  key = """
+    Wrong holes
+      In hole 1: over a limit
+        steer    11,276 lb  limit 12,000
+        drive    24,117 lb  limit 34,000
+        trailer  37,207 lb  limit 34,000  over by 3,207
+        gross    72,600 lb  limit 80,000
+        span        420 in
+      Workable holes: 9 to 15
+      Recommended: slide the axles back to hole 9 (steer 11,457, drive 27,393, trailer 33,750)
+      Correct workable holes: printed 3, 9 to 10, 15, should be 9 to 15
+      Correct recommended hole: printed 8, should be 9
+
+    Right holes
+      In hole 1: over a limit
+        steer    11,276 lb  limit 12,000
+        drive    24,117 lb  limit 34,000
+        trailer  37,207 lb  limit 34,000  over by 3,207
+        gross    72,600 lb  limit 80,000
+        span        420 in
+      Workable holes: 9 to 15
+      Recommended: slide the axles back to hole 9 (steer 11,457, drive 27,393, trailer 33,750)
+
+    Said none
+      In hole 1: over a limit
+        steer    11,276 lb  limit 12,000
+        drive    24,117 lb  limit 34,000
+        trailer  37,207 lb  limit 34,000  over by 3,207
+        gross    72,600 lb  limit 80,000
+        span        420 in
+      Workable holes: 9 to 15
+      Recommended: slide the axles back to hole 9 (steer 11,457, drive 27,393, trailer 33,750)
+      Correct recommended hole: printed none, should be 9
+
+    3 exercises, 3 printed answers to correct. The rounding allowance is 1 lb on each axle group.
+
+    """
+  entry = exercise(example_van, 1, [pallet(40_000, 318)])
+  wrong = entry.printing(`{"workable_holes": [15, 9, 10, 10, 3], "recommended_hole": 8}`)
+  right = entry.printing(`{"workable_holes": [15, 14, 13, 12, 11, 10, 9], "recommended_hole": 15}`)
+  said_none = entry.printing(`{"recommended_hole": null}`)
+  expect run_exercises([
+    Entry { ..wrong, name: "Wrong holes" },
+    Entry { ..right, name: "Right holes" },
+    Entry { ..said_none, name: "Said none" },
+  ]) == CommandResult { exit_code: 1, stdout: key }
+}

@@ -2,7 +2,7 @@
 
 import server/scenarios { CommandResult }
 import ../main { run_exercises }
-import ../truck { Pounds }
+import ../truck { Limits, Pounds }
 import ./exercises { Entry, corrections_in, example_van, exercise, lines_after, machinery, pallet }
 
 // An exercise with rows of 48 inches, loaded with no gaps. The first is `gap_in` from the nose.
@@ -82,6 +82,63 @@ test "each kind of reload, and no line when a hole works or there are no pallets
   // This fifth wheel puts the steer axle over its limit even when the van is empty.
   empty = run_exercises([rows([]).with_fifth_wheel(230)]).stdout
   expect empty.contains("Workable holes: none") and not empty.contains("Reload")
+}
+
+test "only pallets with lengths get a line, and the only pallet may be taken off" with scenarios {
+  key = """
+    No pallets
+      In hole 11: over a limit
+        steer    10,635 lb
+        drive    12,471 lb
+        trailer   9,494 lb
+        gross    32,600 lb  limit 32,599  over by 1
+        span        480 in
+      Workable holes: none
+      Recommended: take weight off
+
+    No lengths
+      In hole 11: over a limit
+        steer    10,657 lb
+        drive    12,862 lb
+        trailer  10,081 lb
+        gross    33,600 lb  limit 32,599  over by 1,001
+        span        480 in
+      Workable holes: none
+      Recommended: take weight off
+
+    Lengths
+      In hole 11: over a limit
+        steer    10,657 lb
+        drive    12,862 lb
+        trailer  10,081 lb
+        gross    33,600 lb  limit 32,599  over by 1,001
+        span        480 in
+      Workable holes: none
+      Recommended: take weight off
+      Reload: none, as one change isn't enough
+
+    The only pallet
+      In hole 11: over a limit
+        steer    11,711 lb  limit 12,000
+        drive    32,020 lb  limit 34,000
+        trailer  38,869 lb  limit 34,000  over by 4,869
+        gross    82,600 lb  limit 80,000  over by 2,600
+        span        480 in
+      Workable holes: none
+      Recommended: take weight off
+      Reload: take off pallet 1 and use hole 11 (steer 10,635, drive 12,471, trailer 9,494)
+
+    4 exercises, 0 printed answers to correct. The rounding allowance is 1 lb on each axle group.
+
+    """
+  empty = exercise(example_van, 11, [], Limits { gross_lb: 32_599 })
+  too_heavy = exercise(example_van, 11, [pallet(50_000, 318, 96)])
+  expect run_exercises([
+    Entry { ..empty, name: "No pallets" },
+    Entry { ..empty, name: "No lengths", pallets: [pallet(1000, 318)] },
+    Entry { ..empty, name: "Lengths", pallets: [pallet(1000, 318, 48)], printed: reload("null") },
+    Entry { ..too_heavy, name: "The only pallet", printed: reload(`{"take_off": 1, "hole": 1}`) },
+  ]) == CommandResult { stdout: key }
 }
 
 test "a printed reload that works stands, even if it isn't the key's" with scenarios {
