@@ -43,13 +43,13 @@ pub fn is_mid_trailer(rig: Rig, span_in: Length, cargo_lb: Pounds, loads: Loads)
   drive = kingpin * tractor.wheelbase_in - steer
   both_levers = 2 * span_in * tractor.wheelbase_in
 
-  is_near(loads.trailer_lb - trailer.slider.weight_lb, rear, 2 * span_in)
-    and is_near(loads.steer_lb - tractor.steer_lb, steer, both_levers)
-    and is_near(loads.drive_lb - tractor.drive_lb, drive, both_levers)
+  is_within_a_pound(loads.trailer_lb - trailer.slider.weight_lb, rear, 2 * span_in)
+    and is_within_a_pound(loads.steer_lb - tractor.steer_lb, steer, both_levers)
+    and is_within_a_pound(loads.drive_lb - tractor.drive_lb, drive, both_levers)
 }
 
 // A wrong load may be far too large to multiply in 64 bits.
-fn is_near(pounds: i128, numerator: i128, denominator: i128) -> Bool {
+fn is_within_a_pound(pounds: i128, numerator: i128, denominator: i128) -> Bool {
   -denominator < pounds * denominator - numerator < denominator
 }
 

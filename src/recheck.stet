@@ -91,11 +91,17 @@ pub fn wrong_answers(
   loads = solution.given.loads
   workable = Set.of(solution.workable_holes())
   var wrong = Printed {
-    steer_lb: unless(printed.steer_lb, load => is_close(load, loads.steer_lb, limits.steer_lb)),
-    drive_lb: unless(printed.drive_lb, load => is_close(load, loads.drive_lb, limits.drive_lb)),
+    steer_lb: unless(
+      printed.steer_lb,
+      load => is_right_alone(load, loads.steer_lb, limits.steer_lb),
+    ),
+    drive_lb: unless(
+      printed.drive_lb,
+      load => is_right_alone(load, loads.drive_lb, limits.drive_lb),
+    ),
     trailer_lb: unless(
       printed.trailer_lb,
-      load => is_close(load, loads.trailer_lb, limits.trailer_lb),
+      load => is_right_alone(load, loads.trailer_lb, limits.trailer_lb),
     ),
     gross_lb: unless(printed.gross_lb, gross => gross == loads.gross_lb()),
     legal: unless(printed.legal, legal => legal == solution.given.is_workable()),
@@ -125,7 +131,7 @@ pub fn wrong_answers(
 
 // Judges a load by itself. One that's within the allowance is still wrong if it would mislead about
 // its limit.
-pub fn is_close(load: Load, actual: Load, limit: Int?) -> Bool {
+pub fn is_right_alone(load: Load, actual: Load, limit: Int?) -> Bool {
   not truck.crosses_limit(load, actual, limit) and (load - actual).abs() <= rounding_allowance_lb
 }
 
@@ -148,7 +154,7 @@ spec fn marks<T: Exact>(marked: T?, printed: T?, is_right: Bool) -> Bool {
 }
 
 spec fn is_right_load(printed: Int?, actual: Int, limit: Int?, is_exact: Bool) -> Bool {
-  if is_exact { printed == actual } else { is_near(printed, actual, limit) }
+  if is_exact { printed == actual } else { is_right_alone_spec(printed, actual, limit) }
 }
 
 // All three loads were printed, and the errors in those that are near don't cancel out.
@@ -163,11 +169,11 @@ spec fn must_be_exact(printed: Printed, actual: Loads, limits: Limits) -> Bool {
 }
 
 spec fn allowed_error(printed: Int, actual: Int, limit: Int?) -> Int {
-  if is_near(printed, actual, limit) { printed - actual } else { 0 }
+  if is_right_alone_spec(printed, actual, limit) { printed - actual } else { 0 }
 }
 
 // The printed load is within a pound, and on the same side of its limit.
-pub spec fn is_near(printed: Int?, actual: Int, limit: Int?) -> Bool {
+pub spec fn is_right_alone_spec(printed: Int?, actual: Int, limit: Int?) -> Bool {
   load = printed else return false
   if limit is some(most) and min(load, actual) <= most < max(load, actual) { return false }
   actual - 1 <= load <= actual + 1

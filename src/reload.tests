@@ -2,16 +2,16 @@ import ./samples { pallets_of, simple_van }
 import ./truck { Length, Limits, Pounds }
 
 // Takes each pallet's weight, center and length. The van's axles are in hole 1.
-fn remedy_for(load: [(Pounds, Inches, Length)], limits: Limits) -> Remedy? {
-  pallets = pallets_of(load)
-  cargo = Cargo.of(pallets) else panic("a test's cargo isn't too heavy")
-  find(Problem { rig: simple_van, cargo, limits, hole: 1 }, pallets)
+fn remedy_for(cargo: [(Pounds, Inches, Length)], limits: Limits) -> Remedy? {
+  pallets = pallets_of(cargo)
+  total = Cargo.of(pallets) else panic("a test's cargo isn't too heavy")
+  find(Problem { rig: simple_van, cargo: total, limits, hole: 1 }, pallets)
 }
 
 // Only hole 1 is allowed. There the trailer's axles carry 11,000 lb of the empty van, and 10 lb for
 // each inch that a pallet of 4,000 lb is behind the kingpin, which is 36 inches from the nose.
-fn change_for(load: [(Pounds, Inches, Length)], trailer_lb: Pounds) -> Change? {
-  remedy_for(load, Limits { trailer_lb, span_in: 400 })?.reload.change
+fn change_for(cargo: [(Pounds, Inches, Length)], trailer_lb: Pounds) -> Change? {
+  remedy_for(cargo, Limits { trailer_lb, span_in: 400 })?.reload.change
 }
 
 test "the shortest move is chosen, and then the lowest pallet" {
@@ -44,21 +44,21 @@ test "pallets of different lengths are swapped only if they then fit" {
 }
 
 test "the lightest pallet that's enough is taken off, and then the lowest" {
-  load: List<(Pounds, Inches, Length)> = [
+  cargo: List<(Pounds, Inches, Length)> = [
     (900, 100, 40),
     (500, 200, 40),
     (99, 300, 40),
     (500, 400, 40),
   ]
-  expect remedy_for(load, Limits { gross_lb: 33_900 })?.reload.change == :take_off(3)
-  expect remedy_for(load, Limits { gross_lb: 33_899 })?.reload.change == :take_off(2)
-  expect remedy_for(load, Limits { gross_lb: 33_099 })?.reload.change == :take_off(1)
-  expect remedy_for(load, Limits { gross_lb: 33_098 }) is none
+  expect remedy_for(cargo, Limits { gross_lb: 33_900 })?.reload.change == :take_off(3)
+  expect remedy_for(cargo, Limits { gross_lb: 33_899 })?.reload.change == :take_off(2)
+  expect remedy_for(cargo, Limits { gross_lb: 33_099 })?.reload.change == :take_off(1)
+  expect remedy_for(cargo, Limits { gross_lb: 33_098 }) is none
 }
 
 test "a reload has the nearest workable hole, and the loads in it" {
-  load: List<(Pounds, Inches, Length)> = [(40_000, 296, 96), (9000, 400, 48)]
-  expect remedy_for(load, samples.highway) == Remedy {
+  cargo: List<(Pounds, Inches, Length)> = [(40_000, 296, 96), (9000, 400, 48)]
+  expect remedy_for(cargo, samples.highway) == Remedy {
     reload: Reload { change: :take_off(2), hole: 5 },
     loads: Loads { steer_lb: 11_000, drive_lb: 27_000, trailer_lb: 34_000 },
   }

@@ -127,7 +127,7 @@ fn correction(label: Str, printed: Str, right: Str) -> Text {
 
 // Says why an axle load is corrected. If it would stand by itself, that can only be for the total.
 fn reason(printed: Load, actual: Load, limit: Int?, old_lb: Load) -> Str {
-  if recheck.is_close(printed, actual, limit) { return " (so that the loads add up)" }
+  if recheck.is_right_alone(printed, actual, limit) { return " (so that the loads add up)" }
 
   is_old_answer = (printed - old_lb).abs() <= rounding_allowance_lb
     and (actual - old_lb).abs() > rounding_allowance_lb
@@ -275,7 +275,7 @@ pub spec fn correction_lines(
 
 spec fn load_line(label: [u8], printed: Int?, actual: Int, limit: Int?, old_lb: Int) -> [[u8]] {
   load = printed else return []
-  cause: [u8] = if recheck.is_near(load, actual, limit) {
+  cause: [u8] = if recheck.is_right_alone_spec(load, actual, limit) {
     " (so that the loads add up)"
   } else if is_blamed(load, actual, old_lb) {
     " (it took the cargo to be mid-trailer)"

@@ -43,12 +43,12 @@ pub fn holes_to_try(problem: Problem) -> Run {
   // These groups describe the same levers as the real loads do.
   prove every hole: Hole {
     if hole <= slider.holes {
-      is_near(carried, steer, trailer.span_in(hole), loads_in(problem, hole).steer_lb)
-        and is_near(carried, drive, trailer.span_in(hole), loads_in(problem, hole).drive_lb)
-        and is_near(carried, rear, trailer.span_in(hole), loads_in(problem, hole).trailer_lb)
+      is_load_on(carried, steer, trailer.span_in(hole), loads_in(problem, hole).steer_lb)
+        and is_load_on(carried, drive, trailer.span_in(hole), loads_in(problem, hole).drive_lb)
+        and is_load_on(carried, rear, trailer.span_in(hole), loads_in(problem, hole).trailer_lb)
     }
   } by {
-    loads_are_near(
+    groups_carry_the_loads(
       rig,
       cargo,
       trailer.span_in(hole),
@@ -84,7 +84,7 @@ fn Run.within(self, carried: Carried, group: Group, limit: Int?) -> Run {
   claim every span_in: Length {
     every load_lb: Int {
       if @has(span_in)
-          and is_near(carried, group, span_in, load_lb)
+          and is_load_on(carried, group, span_in, load_lb)
           and 0 <= load_lb <= (limit else load_lb) {
         result.has(span_in)
       }
@@ -101,7 +101,7 @@ fn Run.at_most(self, carried: Carried, group: Group, most_lb: Int) -> Run {
   require group.whole > 0
   claim every span_in: Length {
     every load_lb: Int {
-      if @has(span_in) and is_near(carried, group, span_in, load_lb) and load_lb <= most_lb {
+      if @has(span_in) and is_load_on(carried, group, span_in, load_lb) and load_lb <= most_lb {
         result.has(span_in)
       }
     }
@@ -131,7 +131,7 @@ fn Run.with_product_below(self, factor: Int, bound: Int) -> Run {
 pub spec fn Run.has(self, number: Int) -> Bool { @first <= number <= @last }
 
 // The load is less than a pound from the group's exact one.
-spec fn is_near(carried: Carried, group: Group, span_in: Int, load_lb: Int) -> Bool {
+spec fn is_load_on(carried: Carried, group: Group, span_in: Int, load_lb: Int) -> Bool {
   opaque
   exact = group.part * (carried.weight_lb * span_in - carried.moment)
   (load_lb - 1 - group.own_lb) * group.whole * span_in
@@ -139,7 +139,7 @@ spec fn is_near(carried: Carried, group: Group, span_in: Int, load_lb: Int) -> B
     < (load_lb + 1 - group.own_lb) * group.whole * span_in
 }
 
-proof fn loads_are_near(
+proof fn groups_carry_the_loads(
   rig: Rig,
   cargo: Cargo,
   span_in: Length,
@@ -158,7 +158,7 @@ proof fn loads_are_near(
   require rear.own_lb == rig.trailer.slider.weight_lb + carried.weight_lb
     and rear.part == -1
     and rear.whole == 1
-  claim is_near(carried, steer, span_in, loads.steer_lb)
-  claim is_near(carried, drive, span_in, loads.drive_lb)
-  claim is_near(carried, rear, span_in, loads.trailer_lb)
+  claim is_load_on(carried, steer, span_in, loads.steer_lb)
+  claim is_load_on(carried, drive, span_in, loads.drive_lb)
+  claim is_load_on(carried, rear, span_in, loads.trailer_lb)
 }

@@ -39,7 +39,7 @@ pub fn Solution.workable_holes(self) -> List<Hole> {
 
 fn setting_at(problem: Problem, hole: Hole) -> Setting {
   require hole <= problem.rig.trailer.slider.holes
-  claim result.hole == hole and is_right(problem, result)
+  claim result.hole == hole and is_setting_of(problem, result)
 
   span_in = problem.rig.trailer.span_in(hole)
   loads = axle_loads(problem.rig, problem.cargo, span_in)
@@ -89,10 +89,10 @@ pub fn Problem.has_workable_hole(self) -> Bool {
 
 // Recommends the workable hole that takes the least sliding.
 pub fn solve(problem: Problem) -> Solution {
-  claim result.given.hole == problem.hole and is_right(problem, result.given)
+  claim result.given.hole == problem.hole and is_setting_of(problem, result.given)
   claim result.settings.size == problem.rig.trailer.slider.holes
   claim every at, setting in result.settings {
-    setting.hole == at + 1 and is_right(problem, setting)
+    setting.hole == at + 1 and is_setting_of(problem, setting)
   }
 
   claim (result.recommended is none)
@@ -129,7 +129,7 @@ pub fn solve(problem: Problem) -> Solution {
   for at in 0..problem.rig.trailer.slider.holes {
     invariant settings.size == at
     invariant every done, setting in settings {
-      setting.hole == done + 1 and is_right(problem, setting)
+      setting.hole == done + 1 and is_setting_of(problem, setting)
     }
 
     settings.push(setting_at(problem, at + 1))
@@ -149,7 +149,7 @@ pub fn solve(problem: Problem) -> Solution {
   Solution { given: settings[problem.hole - 1], settings, recommended }
 }
 
-spec fn is_right(problem: Problem, setting: Setting) -> Bool {
+spec fn is_setting_of(problem: Problem, setting: Setting) -> Bool {
   opaque
   slider = problem.rig.trailer.slider
   setting.span_in == slider.first_hole_in + (setting.hole - 1) * slider.spacing_in

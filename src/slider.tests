@@ -14,13 +14,13 @@ fn advice(
 
 // With this cargo, the trailer's axles carry 4,000 + 13,200,000 / span, which is 34,000 in hole 5.
 // The drive axles carry 55,500 - 12,540,000 / span, which is 29,375 in hole 9.
-const load: (Pounds, Inches) = (40_000, 296)
+const cargo: (Pounds, Inches) = (40_000, 296)
 
 test "the nearest workable hole is recommended" {
   limits = Limits { ..highway, drive_lb: 29_375 }
-  expect advice(load, limits, 1) == ([5, 6, 7, 8, 9], 5)
-  expect advice(load, limits, 7) == ([5, 6, 7, 8, 9], 7)
-  expect advice(load, limits, 11) == ([5, 6, 7, 8, 9], 9)
+  expect advice(cargo, limits, 1) == ([5, 6, 7, 8, 9], 5)
+  expect advice(cargo, limits, 7) == ([5, 6, 7, 8, 9], 7)
+  expect advice(cargo, limits, 11) == ([5, 6, 7, 8, 9], 9)
 }
 
 test "of two workable holes that are equally near, the front one is recommended" {
@@ -30,12 +30,12 @@ test "of two workable holes that are equally near, the front one is recommended"
 }
 
 test "each limit can rule out holes" {
-  expect advice(load, Limits {}, 2) == ([1, 2, 3, 4, 5, 6, 7, 8, 9, 10, 11], 2)
-  expect advice(load, Limits { steer_lb: 10_900 }, 2) == ([1, 2], 2)
-  expect advice(load, Limits { drive_lb: 24_150 }, 2) == ([1], 1)
-  expect advice(load, Limits { trailer_lb: 30_400 }, 2) == ([11], 11)
-  expect advice(load, Limits { span_in: 420 }, 9) == ([1, 2, 3], 3)
-  expect advice(load, Limits { gross_lb: 71_999 }, 2) == ([], none)
+  expect advice(cargo, Limits {}, 2) == ([1, 2, 3, 4, 5, 6, 7, 8, 9, 10, 11], 2)
+  expect advice(cargo, Limits { steer_lb: 10_900 }, 2) == ([1, 2], 2)
+  expect advice(cargo, Limits { drive_lb: 24_150 }, 2) == ([1], 1)
+  expect advice(cargo, Limits { trailer_lb: 30_400 }, 2) == ([11], 11)
+  expect advice(cargo, Limits { span_in: 420 }, 9) == ([1, 2, 3], 3)
+  expect advice(cargo, Limits { gross_lb: 71_999 }, 2) == ([], none)
 }
 
 test "a hole in which the trailer tips backward isn't workable, even with no limits" {
@@ -49,6 +49,6 @@ test "a hole that lifts an axle isn't workable" {
     == ([6, 7, 8, 9, 10, 11], 6)
 
   fifth_wheel_far_back = Tractor { ..simple_van.tractor, fifth_wheel_in: -100 }
-  expect advice(load, Limits {}, 11, Rig { ..simple_van, tractor: fifth_wheel_far_back })
+  expect advice(cargo, Limits {}, 11, Rig { ..simple_van, tractor: fifth_wheel_far_back })
     == ([1, 2, 3, 4, 5], 5)
 }
