@@ -28,27 +28,28 @@ Options is cli.Cli { workbook as "WORKBOOK" }
 data Page { text: Text, to_correct: Size }
 
 fn page_for(exercise: Exercise, options: Options) -> Page {
-  claim result.to_correct
-    == recheck.wrong_count(exercise.problem, exercise.pallets, exercise.printed)
+  claim result.to_correct == recheck.wrong_count(exercise.shipment, exercise.printed)
 
   // The page has this exercise's answers, what each option adds, its corrections and a blank line.
   // So no option changes any other line.
   claim any slider.solve(problem) returned solution {
-    any reload.find(reloaded, pallets) returned remedy {
-      any old_module.old_loads(rig, cargo, span_in) returned old_loads {
-        problem == exercise.problem
-          and reloaded == problem
-          and pallets == exercise.pallets
-          and (rig, cargo, span_in) == (problem.rig, problem.cargo, solution.given.span_in)
-          and is_page(result.text, exercise, options, solution, remedy, old_loads)
-      }
+    any old_module.old_loads(rig, cargo, span_in) returned old_loads {
+      problem == exercise.shipment.problem()
+        and (rig, cargo, span_in) == (problem.rig, problem.cargo, solution.given.span_in)
+        and match exercise.shipment {
+          :weighed(_) => is_page(result.text, exercise, options, solution, none, old_loads)
+          :stowed(stowage) => any reload.find(reloaded) returned remedy {
+            reloaded == stowage
+              and is_page(result.text, exercise, options, solution, remedy, old_loads)
+          }
+        }
     }
   }
 
-  problem = exercise.problem
+  problem = exercise.shipment.problem()
   solution = slider.solve(problem)
-  remedy = reload.find(problem, exercise.pallets)
-  wrong = recheck.wrong_answers(exercise.printed, problem, exercise.pallets, solution, remedy)
+  remedy = if exercise.shipment is :stowed(stowage) { reload.find(stowage) } else { none }
+  wrong = recheck.wrong_answers(exercise.printed, exercise.shipment, solution, remedy)
   old_loads = old_module.old_loads(problem.rig, problem.cargo, solution.given.span_in)
   corrections = report.corrections(wrong, solution, remedy, problem.limits, old_loads)
 
@@ -61,12 +62,10 @@ fn page_for(exercise: Exercise, options: Options) -> Page {
   if options.holes { text += report.hole_table(solution) }
   ending = corrections.join("") + "\n"
 
-  proof recheck.marks_the_wrong_answers(
-    exercise.printed, problem, exercise.pallets, solution, remedy,
-  )
+  proof recheck.marks_the_wrong_answers(exercise.printed, exercise.shipment, solution, remedy)
 
   // No other claim needs this step. It shows that every solution meets the lemma's conditions.
-  proof recheck.corrections_settle(exercise.printed, problem, exercise.pallets, solution, remedy)
+  proof recheck.corrections_settle(exercise.printed, exercise.shipment, solution, remedy)
 
   prove ending.bytes
     == report.correction_lines(wrong, solution, remedy, problem.limits, old_loads).join("") + "\n"
@@ -83,8 +82,8 @@ spec fn is_page(
   old_loads: Loads,
 ) -> Bool {
   opaque
-  problem = exercise.problem
-  wrong = recheck.wrong_answers(exercise.printed, problem, exercise.pallets, solution, remedy)
+  problem = exercise.shipment.problem()
+  wrong = recheck.wrong_answers(exercise.printed, exercise.shipment, solution, remedy)
   text
     == report.answers(exercise, solution).bytes
       + report.reload_advice(exercise, solution, remedy)
@@ -130,9 +129,7 @@ spec fn text_of(pages: [CallOf<page_for>]) -> [u8] {
 }
 
 spec fn total_wrong(exercises: [Exercise]) -> Int {
-  exercises.sum(
-    exercise => recheck.wrong_count(exercise.problem, exercise.pallets, exercise.printed)
-  )
+  exercises.sum(exercise => recheck.wrong_count(exercise.shipment, exercise.printed))
 }
 
 fn print_help(lines: [LogLine]) {

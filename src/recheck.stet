@@ -1,9 +1,10 @@
 // Rechecks the answers that were printed for an exercise.
 
 import json { Json }
-import ./balance { Pallet, rounding_allowance_lb }
+import ./balance { rounding_allowance_lb }
 import ./reload { Change, Reload, Remedy }
-import ./slider { Problem, Solution, loads_in, works_in }
+import ./shipment { Shipment }
+import ./slider { Solution, loads_in, works_in }
 import ./truck { Hole, Limits, Load, Loads }
 
 // An answer that's left out wasn't printed. The first five are for the exercise's own hole.
@@ -24,13 +25,11 @@ Printed is Json { null_is_none = false }
 // Returns just the printed answers that need correcting. `remedy` is the key's own reload.
 pub fn wrong_answers(
   printed: Printed,
-  problem: Problem,
-  pallets: [Pallet],
+  shipment: Shipment,
   solution: Solution,
   remedy: Remedy?,
 ) -> Printed {
-  proved require reload.is_load_of(problem, pallets)
-
+  spec problem = shipment.problem()
   spec actual = solution.given.loads
   spec is_exact = must_be_exact(printed, actual, problem.limits)
   claim marks(
@@ -68,7 +67,8 @@ pub fn wrong_answers(
 
   claim marks(result.reload, printed.reload, match printed.reload {
     some(some(advice)) => (every hole: Hole { not solution.has_workable(hole) })
-      and reload.works_after(problem, pallets, advice.change, advice.hole)
+      and shipment is :stowed(stowage)
+      and reload.works_after(stowage, advice.change, advice.hole)
       and (advice.change is not :take_off(_) or remedy?.reload.change is some(:take_off(_)))
     else => remedy is none
   })
@@ -87,7 +87,7 @@ pub fn wrong_answers(
   claim if printed.drive_lb == actual.drive_lb { result.drive_lb is none }
   claim if printed.trailer_lb == actual.trailer_lb { result.trailer_lb is none }
 
-  limits = problem.limits
+  limits = shipment.problem().limits
   loads = solution.given.loads
   workable = Set.of(solution.workable_holes())
   var wrong = Printed {
@@ -115,7 +115,10 @@ pub fn wrong_answers(
       // The key takes a pallet off only if no move or swap would do.
       is_needless =
         advice.change is :take_off(_) and remedy?.reload.change is not some(:take_off(_))
-      workable.is_empty() and not is_needless and advice.works(problem, pallets)
+      workable.is_empty()
+        and not is_needless
+        and shipment is :stowed(stowage)
+        and advice.works(stowage)
     }),
   }
 
@@ -192,9 +195,10 @@ pub spec fn Printed.count(self) -> Int {
 }
 
 // The number of an exercise's printed answers that are wrong, going by the exercise alone.
-pub spec fn wrong_count(problem: Problem, pallets: [Pallet], printed: Printed) -> Int {
+pub spec fn wrong_count(shipment: Shipment, printed: Printed) -> Int {
   opaque
-  Problem { limits, .. } = problem
+  problem = shipment.problem()
+  limits = problem.limits
   actual = loads_in(problem, problem.hole)
   Loads { steer_lb, drive_lb, trailer_lb } = actual
   is_exact = must_be_exact(printed, actual, limits)
@@ -217,47 +221,49 @@ pub spec fn wrong_count(problem: Problem, pallets: [Pallet], printed: Printed) -
     )
     + Int(printed.recommended_hole is some(some(hole)) and not works_in(problem, hole))
     + Int(printed.recommended_hole is some(none) and any hole: Hole { works_in(problem, hole) })
-    + Int(printed.reload is some(advice) and not is_right_reload(problem, pallets, advice))
+    + Int(printed.reload is some(advice) and not is_right_reload(shipment, advice))
 }
 
-pub spec fn is_right_reload(problem: Problem, pallets: [Pallet], printed: Reload?) -> Bool {
+pub spec fn is_right_reload(shipment: Shipment, printed: Reload?) -> Bool {
   opaque
-  advice = printed else return reload.is_none_right(problem, pallets)
-  not slider.some_hole_works(problem)
-    and reload.works_after(problem, pallets, advice.change, advice.hole)
-    and not (advice.change is :take_off(_) and reload.can_carry_all(problem, pallets))
+  :stowed(stowage) = shipment else return printed is none
+  advice = printed else return reload.is_none_right(stowage)
+  not slider.some_hole_works(stowage.problem)
+    and reload.works_after(stowage, advice.change, advice.hole)
+    and not (advice.change is :take_off(_) and reload.can_carry_all(stowage))
 }
 
 // Given the key's solution and reload, the answers that are marked are those that are wrong.
 pub proof fn marks_the_wrong_answers(
   printed: Printed,
-  problem: Problem,
-  pallets: [Pallet],
+  shipment: Shipment,
   solution: Solution,
   remedy: Remedy?,
 ) {
-  require reload.is_load_of(problem, pallets)
+  spec problem = shipment.problem()
+
   require solution.given.loads == loads_in(problem, problem.hole)
   require solution.given.is_workable() == works_in(problem, problem.hole)
   require every hole: Hole { solution.has_workable(hole) == works_in(problem, hole) }
-  require (remedy is none) == reload.is_none_right(problem, pallets)
+  require (remedy is none) == is_right_reload(shipment, none)
   require if remedy?.reload is some(best) {
-    (best.change is not :take_off(_)) == reload.can_carry_all(problem, pallets)
+    shipment is :stowed(stowage)
+      and (best.change is not :take_off(_)) == reload.can_carry_all(stowage)
   }
 
-  spec wrong = wrong_answers(printed, problem, pallets, solution, remedy)
+  spec wrong = wrong_answers(printed, shipment, solution, remedy)
   claim marks(
     wrong.reload,
     printed.reload,
-    printed.reload is some(advice) and is_right_reload(problem, pallets, advice),
+    printed.reload is some(advice) and is_right_reload(shipment, advice),
   )
-  claim wrong.count() == wrong_count(problem, pallets, printed)
+  claim wrong.count() == wrong_count(shipment, printed)
 
   // Whatever counts as right, no answer that stands leaves cargo behind that could be carried.
   claim if printed.reload is some(some(Reload { change: :take_off(_), .. }))
       and wrong.reload is none {
     every other: Change {
-      if reload.helps(problem, pallets, other) { other is :take_off(_) }
+      if shipment is :stowed(stowage) and reload.helps(stowage, other) { other is :take_off(_) }
     }
   }
 }
@@ -265,8 +271,7 @@ pub proof fn marks_the_wrong_answers(
 // Once the corrections are made, a second run finds nothing to correct.
 pub proof fn corrections_settle(
   printed: Printed,
-  problem: Problem,
-  pallets: [Pallet],
+  shipment: Shipment,
   solution: Solution,
   remedy: Remedy?,
 ) {
@@ -276,14 +281,15 @@ pub proof fn corrections_settle(
     none => every hole: Hole { not solution.has_workable(hole) }
   }
 
-  require reload.is_load_of(problem, pallets)
   require if remedy?.reload is some(best) {
-    solution.recommended is none and reload.works_after(problem, pallets, best.change, best.hole)
+    solution.recommended is none
+      and shipment is :stowed(stowage)
+      and reload.works_after(stowage, best.change, best.hole)
   }
 
-  spec wrong = wrong_answers(printed, problem, pallets, solution, remedy)
+  spec wrong = wrong_answers(printed, shipment, solution, remedy)
   spec second = corrected(printed, wrong, solution, remedy)
-  claim wrong_answers(second, problem, pallets, solution, remedy).count() == 0
+  claim wrong_answers(second, shipment, solution, remedy).count() == 0
 }
 
 // The printed answers, with the key's own in place of those that are wrong.

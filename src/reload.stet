@@ -1,8 +1,9 @@
-// Finds one change to the load after which a hole is workable.
+// Finds one change to the cargo after which a hole is workable.
 
 import json { Json }
 import ./balance { Cargo, Pallet }
 import ./layout
+import ./shipment { Stowage }
 import ./slider { Problem, loads_in, some_hole_works, works_in }
 import ./truck { Hole, Inches, Loads }
 
@@ -53,65 +54,64 @@ pub Reload is StandIn {
 // The key's reload, and the axle loads once it's made.
 pub data Remedy { reload: Reload, loads: Loads }
 
-// Takes the pallets that make up the problem's cargo. Returns none if a hole already works, or if
-// one change isn't enough.
-pub fn find(problem: Problem, pallets: [Pallet]) -> Remedy? {
-  proved require is_load_of(problem, pallets)
-  claim (result is none) == is_none_right(problem, pallets)
+// Returns none if a hole already works, or if one change isn't enough.
+pub fn find(stowage: Stowage) -> Remedy? {
+  claim (result is none) == is_none_right(stowage)
 
   // If I make the reload, the pallets fit, and its hole is workable with just these loads.
   claim if result is some(remedy) {
-    works_after(problem, pallets, remedy.reload.change, remedy.reload.hole)
-      and problem_after(problem, pallets, remedy.reload.change) is some(changed)
+    works_after(stowage, remedy.reload.change, remedy.reload.hole)
+      and problem_after(stowage, remedy.reload.change) is some(changed)
       and remedy.loads == loads_in(changed, remedy.reload.hole)
   }
 
   // No change that would do is preferred to it.
   claim if result is some(remedy) {
     every other: Change {
-      if helps(problem, pallets, other) { not is_preferred(pallets, other, remedy.reload.change) }
+      if helps(stowage, other) {
+        not is_preferred(stowage.pallets, other, remedy.reload.change)
+      }
     }
   }
 
   // Whatever the order of preference says, no cargo is left behind that could have been carried.
   claim if result?.reload.change is some(:take_off(_)) {
     every other: Change {
-      if helps(problem, pallets, other) { other is :take_off(_) }
+      if helps(stowage, other) { other is :take_off(_) }
     }
   }
 
   // So its kind tells the recheck whether a move or swap would do.
   claim if result?.reload is some(reload) {
-    (reload.change is not :take_off(_)) == can_carry_all(problem, pallets)
+    (reload.change is not :take_off(_)) == can_carry_all(stowage)
   }
 
   // Its hole is the nearest that works, and the front one wins a tie.
+  spec own_hole = stowage.problem.hole
   claim if result?.reload is some(reload) {
     every hole: Hole {
-      if works_after(problem, pallets, reload.change, hole) {
-        (reload.hole - problem.hole).abs() + Int(hole < reload.hole) <= (hole - problem.hole).abs()
+      if works_after(stowage, reload.change, hole) {
+        (reload.hole - own_hole).abs() + Int(hole < reload.hole) <= (hole - own_hole).abs()
       }
     }
   }
 
-  if pallets.is_empty() or problem.has_workable_hole() { return none }
+  if stowage.problem.has_workable_hole() { return none }
 
-  change = try (shortest_move(problem, pallets)
-    else closest_swap(problem, pallets)
-    else lightest_take_off(problem, pallets))
-  best = slider.solve(reloaded(problem, pallets, change)).recommended
+  change = try (shortest_move(stowage) else closest_swap(stowage) else lightest_take_off(stowage))
+  best = slider.solve(reloaded(stowage, change)).recommended
     else panic("a change is only chosen if a hole works after it")
-  prove problem_after(problem, pallets, change) == reloaded(problem, pallets, change)
-  prove works_in(reloaded(problem, pallets, change), best.hole)
+  prove problem_after(stowage, change) == reloaded(stowage, change)
+  prove works_in(reloaded(stowage, change), best.hole)
   Remedy { reload: Reload { change, hole: best.hole }, loads: best.loads }
 }
 
 // Says whether the pallets fit after any reload that may be printed, and its hole is then workable.
-pub fn Reload.works(self, problem: Problem, pallets: [Pallet]) -> Bool {
-  proved require is_load_of(problem, pallets)
+pub fn Reload.works(self, stowage: Stowage) -> Bool {
   claim never panics
-  claim result == works_after(problem, pallets, @change, @hole)
+  claim result == works_after(stowage, @change, @hole)
 
+  Stowage { problem, pallets } = stowage
   trailer_in = problem.rig.trailer.length_in
   fits = match @change {
     :move(number, to_in) => number <= pallets.size
@@ -122,23 +122,23 @@ pub fn Reload.works(self, problem: Problem, pallets: [Pallet]) -> Bool {
     :take_off(number) => number <= pallets.size
   }
 
-  fits and reloaded(problem, pallets, @change).is_workable_in(@hole)
+  fits and reloaded(stowage, @change).is_workable_in(@hole)
 }
 
 // Each of these three searches goes in the order that breaks ties, and keeps the first of its best.
-fn shortest_move(problem: Problem, pallets: [Pallet]) -> Change? {
-  proved require is_load_of(problem, pallets)
-  claim if result is some(change) { change is :move(_, _) and helps(problem, pallets, change) }
+fn shortest_move(stowage: Stowage) -> Change? {
+  claim if result is some(change) { change is :move(_, _) and helps(stowage, change) }
   claim every other: Change {
-    if other is :move(_, _) { is_no_better(problem, pallets, other, result) }
+    if other is :move(_, _) { is_no_better(stowage, other, result) }
   }
 
+  Stowage { problem, pallets } = stowage
   var best: Change? = none, shortest_in = Int.max_value()
   for at, pallet in pallets {
     invariant if best is some(change) {
       change is :move(number, _)
         and number <= at
-        and helps(problem, pallets, change)
+        and helps(stowage, change)
         and cost(pallets, change) == shortest_in
     } else {
       shortest_in > 10_000
@@ -146,7 +146,7 @@ fn shortest_move(problem: Problem, pallets: [Pallet]) -> Change? {
 
     invariant every number: Number {
       every place: Inches {
-        if number <= at { is_no_better(problem, pallets, :move(number, place), best) }
+        if number <= at { is_no_better(stowage, :move(number, place), best) }
       }
     }
 
@@ -154,7 +154,7 @@ fn shortest_move(problem: Problem, pallets: [Pallet]) -> Change? {
       invariant if best is some(change) {
         change is :move(number, place)
           and (number <= at or (number == at + 1 and place < to_in))
-          and helps(problem, pallets, change)
+          and helps(stowage, change)
           and cost(pallets, change) == shortest_in
       } else {
         shortest_in > 10_000
@@ -163,7 +163,7 @@ fn shortest_move(problem: Problem, pallets: [Pallet]) -> Change? {
       invariant every number: Number {
         every place: Inches {
           if number <= at or (number == at + 1 and place < to_in) {
-            is_no_better(problem, pallets, :move(number, place), best)
+            is_no_better(stowage, :move(number, place), best)
           }
         }
       }
@@ -172,7 +172,7 @@ fn shortest_move(problem: Problem, pallets: [Pallet]) -> Change? {
       if not is_free or distance_in >= shortest_in { continue }
 
       change = Change.move(at + 1, to_in)
-      if reloaded(problem, pallets, change).has_workable_hole() {
+      if reloaded(stowage, change).has_workable_hole() {
         best = change
         shortest_in = distance_in
       }
@@ -180,19 +180,19 @@ fn shortest_move(problem: Problem, pallets: [Pallet]) -> Change? {
   }
 
   prove every other: Change {
-    if other is :move(number, to_in) { is_no_better(problem, pallets, :move(number, to_in), best) }
+    if other is :move(number, to_in) { is_no_better(stowage, :move(number, to_in), best) }
   }
 
   best
 }
 
-fn closest_swap(problem: Problem, pallets: [Pallet]) -> Change? {
-  proved require is_load_of(problem, pallets)
-  claim if result is some(change) { change is :swap(_, _) and helps(problem, pallets, change) }
+fn closest_swap(stowage: Stowage) -> Change? {
+  claim if result is some(change) { change is :swap(_, _) and helps(stowage, change) }
   claim every other: Change {
-    if other is :swap(_, _) { is_no_better(problem, pallets, other, result) }
+    if other is :swap(_, _) { is_no_better(stowage, other, result) }
   }
 
+  Stowage { problem, pallets } = stowage
   var best: Change? = none, closest_in = Int.max_value()
   for first in 0..pallets.size {
     for second in first + 1..pallets.size {
@@ -200,7 +200,7 @@ fn closest_swap(problem: Problem, pallets: [Pallet]) -> Change? {
         change is :swap(a, b)
           and a < b
           and (a <= first or (a == first + 1 and b <= second))
-          and helps(problem, pallets, change)
+          and helps(stowage, change)
           and cost(pallets, change) == closest_in
       } else {
         closest_in > 10_000
@@ -209,7 +209,7 @@ fn closest_swap(problem: Problem, pallets: [Pallet]) -> Change? {
       invariant every a: Number {
         every b: Number {
           if a < b and (a <= first or (a == first + 1 and b <= second)) {
-            is_no_better(problem, pallets, :swap(a, b), best)
+            is_no_better(stowage, :swap(a, b), best)
           }
         }
       }
@@ -219,7 +219,7 @@ fn closest_swap(problem: Problem, pallets: [Pallet]) -> Change? {
 
       // The fit is checked last, since that looks at every pallet.
       if distance_in < closest_in
-          and reloaded(problem, pallets, change).has_workable_hole()
+          and reloaded(stowage, change).has_workable_hole()
           and layout.can_swap(pallets, first, second, problem.rig.trailer.length_in) {
         best = change
         closest_in = distance_in
@@ -229,60 +229,62 @@ fn closest_swap(problem: Problem, pallets: [Pallet]) -> Change? {
 
   // Each pair was tried only one way around.
   prove every a: Number {
-    every b: Number { is_no_better(problem, pallets, :swap(a, b), best) }
+    every b: Number { is_no_better(stowage, :swap(a, b), best) }
   } by {
-    swap_is_symmetric(problem, pallets, a, b)
+    swap_is_symmetric(stowage, a, b)
   }
 
   prove every other: Change {
-    if other is :swap(a, b) { is_no_better(problem, pallets, :swap(a, b), best) }
+    if other is :swap(a, b) { is_no_better(stowage, :swap(a, b), best) }
   }
 
   best
 }
 
-fn lightest_take_off(problem: Problem, pallets: [Pallet]) -> Change? {
-  proved require is_load_of(problem, pallets)
-  claim if result is some(change) { change is :take_off(_) and helps(problem, pallets, change) }
+fn lightest_take_off(stowage: Stowage) -> Change? {
+  claim if result is some(change) { change is :take_off(_) and helps(stowage, change) }
   claim every other: Change {
-    if other is :take_off(_) { is_no_better(problem, pallets, other, result) }
+    if other is :take_off(_) { is_no_better(stowage, other, result) }
   }
 
+  pallets = stowage.pallets
   var best: Change? = none, lightest_lb = Int.max_value()
   for at, pallet in pallets {
     invariant if best is some(change) {
       change is :take_off(number)
         and number <= at
-        and helps(problem, pallets, change)
+        and helps(stowage, change)
         and cost(pallets, change) == lightest_lb
     } else {
       lightest_lb > 1_000_000_000
     }
 
     invariant every number: Number {
-      if number <= at { is_no_better(problem, pallets, :take_off(number), best) }
+      if number <= at { is_no_better(stowage, :take_off(number), best) }
     }
 
     change = Change.take_off(at + 1)
-    if pallet.weight_lb < lightest_lb and reloaded(problem, pallets, change).has_workable_hole() {
+    if pallet.weight_lb < lightest_lb and reloaded(stowage, change).has_workable_hole() {
       best = change
       lightest_lb = pallet.weight_lb
     }
   }
 
   prove every other: Change {
-    if other is :take_off(number) { is_no_better(problem, pallets, :take_off(number), best) }
+    if other is :take_off(number) { is_no_better(stowage, :take_off(number), best) }
   }
 
   best
 }
 
 // Returns the problem with its cargo changed, without adding up all of the pallets again.
-fn reloaded(problem: Problem, pallets: [Pallet], change: Change) -> Problem {
-  proved require is_load_of(problem, pallets) and pallets_after(pallets, change) is not none
+fn reloaded(stowage: Stowage, change: Change) -> Problem {
+  proved require pallets_after(stowage.pallets, change) is not none
   claim never panics
-  claim pallets_after(pallets, change) is some(changed) and carrying(problem, changed) == result
+  claim pallets_after(stowage.pallets, change) is some(changed)
+    and carrying(stowage.problem, changed) == result
 
+  Stowage { problem, pallets } = stowage
   prove every at in 0..pallets.size { problem.cargo.could_include(pallets[at]) } by {
     balance.includes_its_pallets(problem.cargo, pallets, at)
   }
@@ -305,15 +307,6 @@ fn reloaded(problem: Problem, pallets: [Pallet], change: Change) -> Problem {
   Problem { ..problem, cargo }
 }
 
-// The pallets fit, and they make up the problem's cargo. An exercise without lengths has none here.
-pub spec fn is_load_of(problem: Problem, pallets: [Pallet]) -> Bool {
-  opaque
-  pallets.is_empty()
-    or (pallets.size <= 10_000
-      and layout.fit(pallets, problem.rig.trailer.length_in)
-      and problem.cargo.is_total_of(pallets))
-}
-
 // It's none if the change names a pallet that isn't there, or the same one twice.
 spec fn pallets_after(pallets: [Pallet], change: Change) -> [Pallet]? {
   match change {
@@ -331,32 +324,31 @@ spec fn carrying(problem: Problem, pallets: [Pallet]) -> Problem? {
 }
 
 // It's none unless the change can be made, and the pallets then fit.
-pub spec fn problem_after(problem: Problem, pallets: [Pallet], change: Change) -> Problem? {
+pub spec fn problem_after(stowage: Stowage, change: Change) -> Problem? {
   opaque
+  Stowage { problem, pallets } = stowage
   changed = try pallets_after(pallets, change)
   if layout.fit(changed, problem.rig.trailer.length_in) { carrying(problem, changed) } else { none }
 }
 
-pub spec fn works_after(problem: Problem, pallets: [Pallet], change: Change, hole: Hole) -> Bool {
-  problem_after(problem, pallets, change) is some(changed) and works_in(changed, hole)
+pub spec fn works_after(stowage: Stowage, change: Change, hole: Hole) -> Bool {
+  problem_after(stowage, change) is some(changed) and works_in(changed, hole)
 }
 
-pub spec fn helps(problem: Problem, pallets: [Pallet], change: Change) -> Bool {
-  problem_after(problem, pallets, change) is some(changed) and some_hole_works(changed)
+pub spec fn helps(stowage: Stowage, change: Change) -> Bool {
+  problem_after(stowage, change) is some(changed) and some_hole_works(changed)
 }
 
 // Some move or swap would do.
-pub spec fn can_carry_all(problem: Problem, pallets: [Pallet]) -> Bool {
+pub spec fn can_carry_all(stowage: Stowage) -> Bool {
   opaque
-  any change: Change {
-    change is not :take_off(_) and helps(problem, pallets, change)
-  }
+  any change: Change { change is not :take_off(_) and helps(stowage, change) }
 }
 
 // A hole already works, or no change does.
-pub spec fn is_none_right(problem: Problem, pallets: [Pallet]) -> Bool {
+pub spec fn is_none_right(stowage: Stowage) -> Bool {
   opaque
-  some_hole_works(problem) or every change: Change { not helps(problem, pallets, change) }
+  some_hole_works(stowage.problem) or every change: Change { not helps(stowage, change) }
 }
 
 // Changes are compared by their kind, then their cost, and then their numbers.
@@ -384,13 +376,13 @@ spec fn cost(pallets: [Pallet], change: Change) -> Int {
 }
 
 // A search that has found `best` has no need of `change`.
-spec fn is_no_better(problem: Problem, pallets: [Pallet], change: Change, best: Change?) -> Bool {
-  not helps(problem, pallets, change)
-    or (best is some(found) and not is_preferred(pallets, change, found))
+spec fn is_no_better(stowage: Stowage, change: Change, best: Change?) -> Bool {
+  not helps(stowage, change)
+    or (best is some(found) and not is_preferred(stowage.pallets, change, found))
 }
 
-proof fn swap_is_symmetric(problem: Problem, pallets: [Pallet], a: Number, b: Number) {
-  claim problem_after(problem, pallets, :swap(a, b)) == problem_after(problem, pallets, :swap(b, a))
+proof fn swap_is_symmetric(stowage: Stowage, a: Number, b: Number) {
+  claim problem_after(stowage, :swap(a, b)) == problem_after(stowage, :swap(b, a))
 
-  prove pallets_after(pallets, :swap(a, b)) == pallets_after(pallets, :swap(b, a))
+  prove pallets_after(stowage.pallets, :swap(a, b)) == pallets_after(stowage.pallets, :swap(b, a))
 }

@@ -5,7 +5,7 @@ import ./truck { Length, Limits, Pounds }
 fn remedy_for(cargo: [(Pounds, Inches, Length)], limits: Limits) -> Remedy? {
   pallets = pallets_of(cargo)
   total = Cargo.of(pallets) else panic("a test's cargo isn't too heavy")
-  find(Problem { rig: simple_van, cargo: total, limits, hole: 1 }, pallets)
+  find(Stowage(Problem { rig: simple_van, cargo: total, limits, hole: 1 }, pallets))
 }
 
 // Only hole 1 is allowed. There the trailer's axles carry 11,000 lb of the empty van, and 10 lb for

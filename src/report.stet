@@ -17,7 +17,7 @@ pub fn answers(exercise: Exercise, solution: Solution) -> Text {
   printf.replace_control_chars(exercise.name)
     + "\n"
     + "  In hole {given.hole}: {verdict(given)}\n"
-    + indented(load_table(given, exercise.problem.limits))
+    + indented(load_table(given, exercise.shipment.problem().limits))
     + "  Workable holes: {hole_list(solution.workable_holes())}\n"
     + "  Recommended: {advice(solution)}\n"
 }
@@ -25,13 +25,13 @@ pub fn answers(exercise: Exercise, solution: Solution) -> Text {
 // Returns the line that follows the recommendation. It's empty if there's nothing to reload.
 pub fn reload_advice(exercise: Exercise, solution: Solution, remedy: Remedy?) -> Text {
   claim result.bytes
-    == if exercise.pallets.size > 0 and solution.recommended is none {
+    == if exercise.shipment is :stowed(_) and solution.recommended is none {
       remedy_line(remedy)
     } else {
       []
     }
 
-  if exercise.pallets.is_empty() or solution.recommended is not none { return "" }
+  if exercise.shipment is :weighed(_) or solution.recommended is not none { return "" }
 
   found = remedy else return "  Reload: none, as one change isn't enough\n"
   "  Reload: {reload_or_none(found.reload)} ({load_list(found.loads)})\n"

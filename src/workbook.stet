@@ -5,18 +5,11 @@ import scan
 import ./balance { Cargo, Pallet }
 import ./layout
 import ./recheck { Printed }
-import ./reload
+import ./shipment { Shipment, Stowage }
 import ./slider { Problem }
 import ./truck { Hole, Length, Limits, Rig }
 
-pub type Exercise {
-  pub name: Text,
-  pub readonly problem: Problem,
-  // These are kept only if they have lengths, since only then can they be reloaded.
-  pub readonly pallets: List<Pallet> = [],
-  pub printed: Printed = Printed {},
-}
-  claim reload.is_load_of(@problem, @pallets)
+pub data Exercise { name: Text, shipment: Shipment, printed: Printed = Printed {} }
 
 pub data BadWorkbook { message: Text }
 
@@ -84,33 +77,36 @@ fn Workbook.exercise(self, entry: Entry) -> Exercise {
     fail mistake("there's no hole {entry.hole}, since the last is {holes}")
   }
 
-  pallets = entry.pallets_with_lengths(rig.trailer.length_in)
+  can_reload = entry.check_lengths(rig.trailer.length_in)
   if entry.pallets.find_where(pallet => pallet.center_in > rig.trailer.length_in) is some(at) {
     fail mistake("pallet {at + 1} is behind the trailer")
   }
 
-  if pallets.is_empty() and entry.printed.reload is not none {
+  if not can_reload and entry.printed.reload is not none {
     fail mistake("a printed reload needs pallets with lengths")
   }
 
   cargo = Cargo.of(entry.pallets) else fail mistake("the cargo is over a billion pounds")
   problem = Problem { rig, cargo, limits, hole: entry.hole }
-  Exercise { name: entry.name, problem, pallets, printed: entry.printed }
+  shipment: Shipment = if can_reload {
+    :stowed(Stowage(problem, entry.pallets))
+  } else {
+    :weighed(problem)
+  }
+
+  Exercise { name: entry.name, shipment, printed: entry.printed }
 }
 
-// Returns all of the pallets if they have lengths and fit, or an empty list if none has a length.
-fn Entry.pallets_with_lengths(self, trailer_in: Length) -> List<Pallet> {
+// Says whether any pallet has a length. If so, it fails unless they all have one, and fit.
+fn Entry.check_lengths(self, trailer_in: Length) -> Bool {
   claim succeeds
     == (not has_lengths(self)
       or (@pallets.all(pallet => pallet.length_in is not none)
         and layout.fit(@pallets, trailer_in)))
-  claim if succeeds {
-    result == if has_lengths(self) { @pallets } else { [] }
-  }
+  claim if succeeds { result == has_lengths(self) }
+  claim if succeeds and result { @pallets.size <= 10_000 }
 
-  claim if succeeds { result.size <= 10_000 }
-
-  with_length = @pallets.find_where(pallet => pallet.length_in is not none) else return []
+  with_length = @pallets.find_where(pallet => pallet.length_in is not none) else return false
   if @pallets.find_where(pallet => pallet.length_in is none) is some(without) {
     fail mistake("pallet {with_length + 1} has a length, but pallet {without + 1} doesn't")
   }
@@ -122,7 +118,7 @@ fn Entry.pallets_with_lengths(self, trailer_in: Length) -> List<Pallet> {
   }
 
   proof layout.few_fit(@pallets, trailer_in)
-  @pallets
+  true
 }
 
 fn mistake(reason: Str) -> BadExercise { BadExercise { reason } }
@@ -136,10 +132,13 @@ pub spec fn is_read_from(source: Str, exercises: [Exercise]) -> Bool {
 
 // Without lengths, nothing is needed of the pallets but their total weight and moment.
 spec fn is_as_written(workbook: Workbook, entry: Entry, exercise: Exercise) -> Bool {
-  problem = exercise.problem
+  problem = exercise.shipment.problem()
   exercise.name == entry.name
     and exercise.printed == entry.printed
-    and exercise.pallets == (if has_lengths(entry) { entry.pallets } else { [] })
+    and match exercise.shipment {
+      :weighed(_) => not has_lengths(entry)
+      :stowed(stowage) => has_lengths(entry) and stowage.pallets == entry.pallets
+    }
     and workbook.rigs.get(entry.rig) == problem.rig
     and workbook.limits.get(entry.limits) == problem.limits
     and problem.hole == entry.hole

@@ -9,9 +9,8 @@ fn sample() -> Text {
 
 test "an exercise gets the rig and the limits that it names" {
   cargo = cargo_of([(900, 24), (700, 636)])
-  expect read(sample()) == [
-    Exercise { name: "A", problem: Problem { rig: simple_van, cargo, limits: highway, hole: 3 } },
-  ]
+  problem = Problem { rig: simple_van, cargo, limits: highway, hole: 3 }
+  expect read(sample()) == [Exercise { name: "A", shipment: :weighed(problem) }]
 }
 
 test "each exercise keeps its own limits, hole, pallets and answers, in the workbook's order" {
@@ -24,8 +23,8 @@ test "each exercise keeps its own limits, hole, pallets and answers, in the work
   empty = Problem { rig: simple_van, cargo: cargo_of([]), limits: Limits {}, hole: 11 }
   loaded = Problem { rig: simple_van, cargo: cargo_of([(900, 0)]), limits: highway, hole: 1 }
   expect read(book) == [
-    Exercise { name: "B", problem: empty, printed: Printed { legal: false } },
-    Exercise { name: "A", problem: loaded },
+    Exercise { name: "B", shipment: :weighed(empty), printed: Printed { legal: false } },
+    Exercise { name: "A", shipment: :weighed(loaded) },
   ]
 }
 
@@ -61,13 +60,13 @@ test "a limit is refused or kept as it was written, and never dropped" {
     return
   }
 
-  expect json.encode(exercises[0].problem.limits) == written
+  expect json.encode(exercises[0].shipment.problem().limits) == written
 }
 
 test "limits may be written in any order" {
   backward = `{"gross_lb": 4, "trailer_lb": 3, "drive_lb": 2, "steer_lb": 1}`
   book = sample().replace(`"none": {}`, `"none": ` + backward)
-  expect read(book.replace(`"limits": "highway"`, `"limits": "none"`))[0].problem.limits
+  expect read(book.replace(`"limits": "highway"`, `"limits": "none"`))[0].shipment.problem().limits
     == Limits { steer_lb: 1, drive_lb: 2, trailer_lb: 3, gross_lb: 4 }
 }
 
@@ -123,7 +122,8 @@ fn with_lengths() -> Text {
 }
 
 test "pallets are kept if they have lengths" {
-  expect read(with_lengths())[0].pallets == pallets_of([(900, 24, 48), (700, 72, 48)])
+  expect read(with_lengths())[0].shipment is :stowed(stowage)
+    and stowage.pallets == pallets_of([(900, 24, 48), (700, 72, 48)])
 }
 
 test "a mistake in the lengths is refused, with its exercise and pallets" {
