@@ -6,12 +6,9 @@
 import cli
 import io
 import printf
-import ./old_module
+import ./answers { Answers }
 import ./recheck
-import ./reload { Remedy }
 import ./report
-import ./slider { Solution }
-import ./truck { Loads }
 import ./workbook { Exercise }
 
 // Works out the axle loads and slider holes for each exercise, and rechecks its printed answers.
@@ -32,65 +29,40 @@ fn page_for(exercise: Exercise, options: Options) -> Page {
 
   // The page has this exercise's answers, what each option adds, its corrections and a blank line.
   // So no option changes any other line.
-  claim any slider.solve(problem) returned solution {
-    any old_module.old_loads(rig, cargo, span_in) returned old_loads {
-      problem == exercise.shipment.problem()
-        and (rig, cargo, span_in) == (problem.rig, problem.cargo, solution.given.span_in)
-        and match exercise.shipment {
-          :weighed(_) => is_page(result.text, exercise, options, solution, none, old_loads)
-          :stowed(stowage) => any reload.find(reloaded) returned remedy {
-            reloaded == stowage
-              and is_page(result.text, exercise, options, solution, remedy, old_loads)
-          }
-        }
-    }
+  claim any Answers.work_out(shipment) returned answers {
+    shipment == exercise.shipment and is_page(result.text, exercise, options, answers)
   }
 
-  problem = exercise.shipment.problem()
-  solution = slider.solve(problem)
-  remedy = if exercise.shipment is :stowed(stowage) { reload.find(stowage) } else { none }
-  wrong = recheck.wrong_answers(exercise.printed, exercise.shipment, solution, remedy)
-  old_loads = old_module.old_loads(problem.rig, problem.cargo, solution.given.span_in)
-  corrections = report.corrections(wrong, solution, remedy, problem.limits, old_loads)
+  answers = Answers.work_out(exercise.shipment)
+  wrong = recheck.wrong_answers(exercise.printed, answers)
+  corrections = report.corrections(wrong, answers)
 
-  var text = report.answers(exercise, solution) + report.reload_advice(exercise, solution, remedy)
+  var text = report.opening(exercise.name, answers) + report.reload_advice(answers)
   if options.scale {
-    text += report.scale_ticket(solution.given.loads, problem.limits)
+    text += report.scale_ticket(answers.loads(), answers.limits())
   }
 
-  if options.compare { text += report.old_answer(old_loads) }
-  if options.holes { text += report.hole_table(solution) }
+  if options.compare { text += report.old_answer(answers.old_loads) }
+  if options.holes { text += report.hole_table(answers.solution) }
   ending = corrections.join("") + "\n"
 
-  proof recheck.marks_the_wrong_answers(exercise.printed, exercise.shipment, solution, remedy)
-
-  // No other claim needs this step. It shows that every solution meets the lemma's conditions.
-  proof recheck.corrections_settle(exercise.printed, exercise.shipment, solution, remedy)
-
-  prove ending.bytes
-    == report.correction_lines(wrong, solution, remedy, problem.limits, old_loads).join("") + "\n"
-  prove is_page(text.bytes + ending.bytes, exercise, options, solution, remedy, old_loads)
+  proof recheck.marks_the_wrong_answers(exercise.printed, answers)
+  prove ending.bytes == report.correction_lines(wrong, answers).join("") + "\n"
+  prove is_page(text.bytes + ending.bytes, exercise, options, answers)
   Page { text: text + ending, to_correct: corrections.size }
 }
 
-spec fn is_page(
-  text: [u8],
-  exercise: Exercise,
-  options: Options,
-  solution: Solution,
-  remedy: Remedy?,
-  old_loads: Loads,
-) -> Bool {
+spec fn is_page(text: [u8], exercise: Exercise, options: Options, answers: Answers) -> Bool {
   opaque
-  problem = exercise.shipment.problem()
-  wrong = recheck.wrong_answers(exercise.printed, exercise.shipment, solution, remedy)
+  limits = exercise.shipment.problem().limits
+  wrong = recheck.wrong_answers(exercise.printed, answers)
   text
-    == report.answers(exercise, solution).bytes
-      + report.reload_advice(exercise, solution, remedy)
-      + added_if(options.scale, report.scale_line(solution.given.loads, problem.limits))
-      + added_if(options.compare, report.old_answer(old_loads))
-      + added_if(options.holes, report.hole_table(solution))
-      + report.correction_lines(wrong, solution, remedy, problem.limits, old_loads).join("")
+    == report.opening(exercise.name, answers).bytes
+      + report.reload_advice(answers)
+      + added_if(options.scale, report.scale_line(answers.solution.given.loads, limits))
+      + added_if(options.compare, report.old_answer(answers.old_loads))
+      + added_if(options.holes, report.hole_table(answers.solution))
+      + report.correction_lines(wrong, answers).join("")
       + "\n"
 }
 

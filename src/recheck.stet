@@ -1,6 +1,7 @@
 // Rechecks the answers that were printed for an exercise.
 
 import json { Json }
+import ./answers { Answers }
 import ./balance { rounding_allowance_lb }
 import ./reload { Change, Reload, Remedy }
 import ./shipment { Shipment }
@@ -22,15 +23,10 @@ pub data Printed {
 // Any other null is refused, so that it can't go unchecked as if it were left out.
 Printed is Json { null_is_none = false }
 
-// Returns just the printed answers that need correcting. `remedy` is the key's own reload.
-pub fn wrong_answers(
-  printed: Printed,
-  shipment: Shipment,
-  solution: Solution,
-  remedy: Remedy?,
-) -> Printed {
-  spec problem = shipment.problem()
-  spec actual = solution.given.loads
+// Returns just the printed answers that need correcting.
+pub fn wrong_answers(printed: Printed, answers: Answers) -> Printed {
+  spec problem = answers.shipment.problem()
+  spec actual = answers.solution.given.loads
   spec is_exact = must_be_exact(printed, actual, problem.limits)
   claim marks(
     result.steer_lb,
@@ -53,24 +49,24 @@ pub fn wrong_answers(
     printed.gross_lb is some(gross)
       and gross == actual.steer_lb + actual.drive_lb + actual.trailer_lb,
   )
-  claim marks(result.legal, printed.legal, printed.legal == solution.given.is_workable())
+  claim marks(result.legal, printed.legal, printed.legal == answers.solution.given.is_workable())
   claim marks(
     result.workable_holes,
     printed.workable_holes,
     printed.workable_holes is some(holes)
-      and every hole: Hole { holes.has(hole) == solution.has_workable(hole) },
+      and every hole: Hole { holes.has(hole) == answers.solution.has_workable(hole) },
   )
   claim marks(result.recommended_hole, printed.recommended_hole, match printed.recommended_hole {
-    some(some(hole)) => solution.has_workable(hole)
-    else => every hole: Hole { not solution.has_workable(hole) }
+    some(some(hole)) => answers.solution.has_workable(hole)
+    else => every hole: Hole { not answers.solution.has_workable(hole) }
   })
 
   claim marks(result.reload, printed.reload, match printed.reload {
-    some(some(advice)) => (every hole: Hole { not solution.has_workable(hole) })
-      and shipment is :stowed(stowage)
+    some(some(advice)) => (every hole: Hole { not answers.solution.has_workable(hole) })
+      and answers.shipment is :stowed(stowage)
       and reload.works_after(stowage, advice.change, advice.hole)
-      and (advice.change is not :take_off(_) or remedy?.reload.change is some(:take_off(_)))
-    else => remedy is none
+      and (advice.change is not :take_off(_) or answers.remedy?.reload.change is some(:take_off(_)))
+    else => answers.remedy is none
   })
 
   // Whatever the rules above say, a trainee who adds up the corrected loads gets the truck's
@@ -87,9 +83,9 @@ pub fn wrong_answers(
   claim if printed.drive_lb == actual.drive_lb { result.drive_lb is none }
   claim if printed.trailer_lb == actual.trailer_lb { result.trailer_lb is none }
 
-  limits = shipment.problem().limits
-  loads = solution.given.loads
-  workable = Set.of(solution.workable_holes())
+  limits = answers.shipment.problem().limits
+  loads = answers.solution.given.loads
+  workable = Set.of(answers.solution.workable_holes())
   var wrong = Printed {
     steer_lb: unless(
       printed.steer_lb,
@@ -104,20 +100,20 @@ pub fn wrong_answers(
       load => is_right_alone(load, loads.trailer_lb, limits.trailer_lb),
     ),
     gross_lb: unless(printed.gross_lb, gross => gross == loads.gross_lb()),
-    legal: unless(printed.legal, legal => legal == solution.given.is_workable()),
+    legal: unless(printed.legal, legal => legal == answers.solution.given.is_workable()),
     workable_holes: unless(printed.workable_holes, holes => Set.of(holes) == workable),
     recommended_hole: unless(printed.recommended_hole, advice => {
       if advice is some(hole) { workable.has(hole) } else { workable.is_empty() }
     }),
     reload: unless(printed.reload, answer => {
-      advice = answer else return remedy is none
+      advice = answer else return answers.remedy is none
 
       // The key takes a pallet off only if no move or swap would do.
       is_needless =
-        advice.change is :take_off(_) and remedy?.reload.change is not some(:take_off(_))
+        advice.change is :take_off(_) and answers.remedy?.reload.change is not some(:take_off(_))
       workable.is_empty()
         and not is_needless
-        and shipment is :stowed(stowage)
+        and answers.shipment is :stowed(stowage)
         and advice.works(stowage)
     }),
   }
@@ -233,25 +229,10 @@ pub spec fn is_right_reload(shipment: Shipment, printed: Reload?) -> Bool {
     and not (advice.change is :take_off(_) and reload.can_carry_all(stowage))
 }
 
-// Given the key's solution and reload, the answers that are marked are those that are wrong.
-pub proof fn marks_the_wrong_answers(
-  printed: Printed,
-  shipment: Shipment,
-  solution: Solution,
-  remedy: Remedy?,
-) {
-  spec problem = shipment.problem()
-
-  require solution.given.loads == loads_in(problem, problem.hole)
-  require solution.given.is_workable() == works_in(problem, problem.hole)
-  require every hole: Hole { solution.has_workable(hole) == works_in(problem, hole) }
-  require (remedy is none) == is_right_reload(shipment, none)
-  require if remedy?.reload is some(best) {
-    shipment is :stowed(stowage)
-      and (best.change is not :take_off(_)) == reload.can_carry_all(stowage)
-  }
-
-  spec wrong = wrong_answers(printed, shipment, solution, remedy)
+// The answers that are marked are those that are wrong, going by the exercise alone.
+pub proof fn marks_the_wrong_answers(printed: Printed, answers: Answers) {
+  spec shipment = answers.shipment
+  spec wrong = wrong_answers(printed, answers)
   claim marks(
     wrong.reload,
     printed.reload,
@@ -269,27 +250,10 @@ pub proof fn marks_the_wrong_answers(
 }
 
 // Once the corrections are made, a second run finds nothing to correct.
-pub proof fn corrections_settle(
-  printed: Printed,
-  shipment: Shipment,
-  solution: Solution,
-  remedy: Remedy?,
-) {
-  require Load.of(solution.given.loads.gross_lb()) is not none
-  require match solution.recommended {
-    some(best) => solution.has_workable(best.hole)
-    none => every hole: Hole { not solution.has_workable(hole) }
-  }
-
-  require if remedy?.reload is some(best) {
-    solution.recommended is none
-      and shipment is :stowed(stowage)
-      and reload.works_after(stowage, best.change, best.hole)
-  }
-
-  spec wrong = wrong_answers(printed, shipment, solution, remedy)
-  spec second = corrected(printed, wrong, solution, remedy)
-  claim wrong_answers(second, shipment, solution, remedy).count() == 0
+pub proof fn corrections_settle(printed: Printed, answers: Answers) {
+  spec wrong = wrong_answers(printed, answers)
+  spec second = corrected(printed, wrong, answers.solution, answers.remedy)
+  claim wrong_answers(second, answers).count() == 0
 }
 
 // The printed answers, with the key's own in place of those that are wrong.

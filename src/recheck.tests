@@ -4,7 +4,7 @@ import ./slider { Problem }
 // In hole 5, the loads are 11,000, 27,000 and 34,000 lb. Holes 5 to 11 are workable.
 fn recheck(printed: Printed, limits: Limits = highway) -> Printed {
   problem = Problem { rig: simple_van, cargo: cargo_of([(40_000, 296)]), limits, hole: 5 }
-  wrong_answers(printed, :weighed(problem), slider.solve(problem), none)
+  wrong_answers(printed, Answers.work_out(:weighed(problem)))
 }
 
 test "right answers stand" {

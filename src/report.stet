@@ -2,6 +2,7 @@
 
 import printf
 import unicode
+import ./answers { Answers }
 import ./balance { rounding_allowance_lb }
 import ./old_module
 import ./recheck { Printed }
@@ -9,31 +10,31 @@ import ./reload { Reload, Remedy }
 import ./scale
 import ./slider { Problem, Setting, Solution }
 import ./truck { Hole, Length, Limits, Load, Loads }
-import ./workbook { Exercise }
 
-// Returns the answers to one exercise.
-pub fn answers(exercise: Exercise, solution: Solution) -> Text {
+// Returns the lines that every exercise gets, from its name to the recommendation.
+pub fn opening(name: Str, answers: Answers) -> Text {
+  solution = answers.solution
   given = solution.given
-  printf.replace_control_chars(exercise.name)
+  printf.replace_control_chars(name)
     + "\n"
     + "  In hole {given.hole}: {verdict(given)}\n"
-    + indented(load_table(given, exercise.shipment.problem().limits))
+    + indented(load_table(given, answers.limits()))
     + "  Workable holes: {hole_list(solution.workable_holes())}\n"
     + "  Recommended: {advice(solution)}\n"
 }
 
 // Returns the line that follows the recommendation. It's empty if there's nothing to reload.
-pub fn reload_advice(exercise: Exercise, solution: Solution, remedy: Remedy?) -> Text {
+pub fn reload_advice(answers: Answers) -> Text {
   claim result.bytes
-    == if exercise.shipment is :stowed(_) and solution.recommended is none {
-      remedy_line(remedy)
+    == if answers.shipment is :stowed(_) and answers.solution.recommended is none {
+      remedy_line(answers.remedy)
     } else {
       []
     }
 
-  if exercise.shipment is :weighed(_) or solution.recommended is not none { return "" }
+  if answers.shipment is :weighed(_) or answers.solution.recommended is not none { return "" }
 
-  found = remedy else return "  Reload: none, as one change isn't enough\n"
+  found = answers.remedy else return "  Reload: none, as one change isn't enough\n"
   "  Reload: {reload_or_none(found.reload)} ({load_list(found.loads)})\n"
 }
 
@@ -63,19 +64,14 @@ pub fn hole_table(solution: Solution) -> Text {
 
 pub fn old_answer(old_loads: Loads) -> Text { "  Old calculation: {load_list(old_loads)}\n" }
 
-// Returns a line for each wrong answer. `old_loads` are those of the old module.
-pub fn corrections(
-  wrong: Printed,
-  solution: Solution,
-  remedy: Remedy?,
-  limits: Limits,
-  old_loads: Loads,
-) -> List<Text> {
+// Returns a line for each wrong answer.
+pub fn corrections(wrong: Printed, answers: Answers) -> List<Text> {
   claim result.size == wrong.count()
-  claim result.map(line => line.bytes)
-    == correction_lines(wrong, solution, remedy, limits, old_loads)
+  claim result.map(line => line.bytes) == correction_lines(wrong, answers)
 
-  loads = solution.given.loads
+  Answers { solution, remedy, old_loads, .. } = answers
+  loads = answers.loads()
+  limits = answers.limits()
   var lines = List<Text>()
   for (label, printed, actual, limit, old_lb) in [
     ("steer", wrong.steer_lb, loads.steer_lb, limits.steer_lb, old_loads.steer_lb),
@@ -249,14 +245,10 @@ fn runs_of(holes: [Hole]) -> List<(Hole, Hole)> {
 fn indented(text: Str) -> Text { text.lines().map(line => "    {line}\n").join("") }
 
 // Each wrong answer has one line, with what was printed and what's right. There are no others.
-pub spec fn correction_lines(
-  wrong: Printed,
-  solution: Solution,
-  remedy: Remedy?,
-  limits: Limits,
-  old_loads: Loads,
-) -> [[u8]] {
+pub spec fn correction_lines(wrong: Printed, answers: Answers) -> [[u8]] {
+  Answers { solution, remedy, old_loads, .. } = answers
   loads = solution.given.loads
+  limits = answers.shipment.problem().limits
   load_line("steer", wrong.steer_lb, loads.steer_lb, limits.steer_lb, old_loads.steer_lb)
     + load_line("drive", wrong.drive_lb, loads.drive_lb, limits.drive_lb, old_loads.drive_lb)
     + load_line(

@@ -1,5 +1,3 @@
-import ./samples { cargo_of, simple_van }
-
 test hole_list {
   []              => "none"
   [4]             => "4"
@@ -9,17 +7,7 @@ test hole_list {
 
 // Returns whether a correction blames the old calculation. The real drive load is 24,150 lb.
 fn blames(printed_lb: Int, old_lb: Int) -> Bool {
-  problem = Problem {
-    rig: simple_van,
-    cargo: cargo_of([(40_000, 296)]),
-    limits: Limits {},
-    hole: 1,
-  }
-
-  solution = slider.solve(problem)
-  old_loads = Loads { ..solution.given.loads, drive_lb: old_lb }
-  wrong = Printed { drive_lb: printed_lb }
-  corrections(wrong, solution, none, problem.limits, old_loads)[0].contains("mid-trailer")
+  reason(printed_lb, 24_150, none, old_lb).contains("mid-trailer")
 }
 
 test blames {
