@@ -8,7 +8,9 @@ import io
 import printf
 import ./answers { Answers }
 import ./recheck
-import ./report
+import ./report/answer_lines
+import ./report/correction_lines
+import ./report/scale_line
 import ./workbook { Exercise }
 
 // Works out the axle loads and slider holes for each exercise, and rechecks its printed answers.
@@ -35,19 +37,17 @@ fn page_for(exercise: Exercise, options: Options) -> Page {
 
   answers = Answers.work_out(exercise.shipment)
   wrong = recheck.wrong_answers(exercise.printed, answers)
-  corrections = report.corrections(wrong, answers)
+  corrections = correction_lines.list(wrong, answers)
 
-  var text = report.opening(exercise.name, answers) + report.reload_advice(answers)
-  if options.scale {
-    text += report.scale_ticket(answers.loads(), answers.limits())
-  }
+  var text = answer_lines.opening(exercise.name, answers) + answer_lines.reload_line(answers)
+  if options.scale { text += scale_line.text(answers.loads(), answers.limits()) }
 
-  if options.compare { text += report.old_answer(answers.old_loads) }
-  if options.holes { text += report.hole_table(answers.solution) }
+  if options.compare { text += answer_lines.old_answer(answers.old_loads) }
+  if options.holes { text += answer_lines.hole_table(answers.solution) }
   ending = corrections.join("") + "\n"
 
   proof recheck.marks_the_wrong_answers(exercise.printed, answers)
-  prove ending.bytes == report.correction_lines(wrong, answers).join("") + "\n"
+  prove ending.bytes == correction_lines.list_spec(wrong, answers).join("") + "\n"
   prove is_page(text.bytes + ending.bytes, exercise, options, answers)
   Page { text: text + ending, to_correct: corrections.size }
 }
@@ -57,12 +57,12 @@ spec fn is_page(text: [u8], exercise: Exercise, options: Options, answers: Answe
   limits = exercise.shipment.problem().limits
   wrong = recheck.wrong_answers(exercise.printed, answers)
   text
-    == report.opening(exercise.name, answers).bytes
-      + report.reload_advice(answers)
-      + added_if(options.scale, report.scale_line(answers.solution.given.loads, limits))
-      + added_if(options.compare, report.old_answer(answers.old_loads))
-      + added_if(options.holes, report.hole_table(answers.solution))
-      + report.correction_lines(wrong, answers).join("")
+    == answer_lines.opening(exercise.name, answers).bytes
+      + answer_lines.reload_line(answers)
+      + added_if(options.scale, scale_line.text_spec(answers.solution.given.loads, limits))
+      + added_if(options.compare, answer_lines.old_answer(answers.old_loads))
+      + added_if(options.holes, answer_lines.hole_table(answers.solution))
+      + correction_lines.list_spec(wrong, answers).join("")
       + "\n"
 }
 
@@ -79,7 +79,7 @@ fn print_key(exercises: [Exercise], options: Options) -> Size {
   claim before page_for(_, passed) { passed.scale == options.scale }
   claim if succeeds { page_for.calls.size == exercises.size }
   claim if succeeds {
-    io.printed() == text_of(page_for.calls) + report.summary(exercises.size, result)
+    io.printed() == text_of(page_for.calls) + answer_lines.summary(exercises.size, result)
   }
 
   var to_correct: Size = 0
@@ -92,7 +92,7 @@ fn print_key(exercises: [Exercise], options: Options) -> Size {
     io.write_stdout(page.text)
   }
 
-  io.write_stdout(report.summary(exercises.size, to_correct))
+  io.write_stdout(answer_lines.summary(exercises.size, to_correct))
   to_correct
 }
 
