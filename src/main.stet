@@ -36,8 +36,7 @@ fn page_for(exercise: Exercise, options: Options) -> Page {
   }
 
   answers = Answers.work_out(exercise.shipment)
-  wrong = recheck.wrong_answers(exercise.printed, answers)
-  corrections = correction_lines.list(wrong, answers)
+  corrections = correction_lines.list(recheck.check(exercise.printed, answers))
 
   var text = answer_lines.opening(exercise.name, answers) + answer_lines.reload_line(answers)
   if options.scale { text += scale_line.text(answers.loads(), answers.limits()) }
@@ -46,8 +45,8 @@ fn page_for(exercise: Exercise, options: Options) -> Page {
   if options.holes { text += answer_lines.hole_table(answers.solution) }
   ending = corrections.join("") + "\n"
 
-  proof recheck.marks_the_wrong_answers(exercise.printed, answers)
-  prove ending.bytes == correction_lines.list_spec(wrong, answers).join("") + "\n"
+  prove ending.bytes
+    == correction_lines.list_spec(recheck.check(exercise.printed, answers)).join("") + "\n"
   prove is_page(text.bytes + ending.bytes, exercise, options, answers)
   Page { text: text + ending, to_correct: corrections.size }
 }
@@ -55,14 +54,13 @@ fn page_for(exercise: Exercise, options: Options) -> Page {
 spec fn is_page(text: [u8], exercise: Exercise, options: Options, answers: Answers) -> Bool {
   opaque
   limits = exercise.shipment.problem().limits
-  wrong = recheck.wrong_answers(exercise.printed, answers)
   text
     == answer_lines.opening(exercise.name, answers).bytes
       + answer_lines.reload_line(answers)
       + added_if(options.scale, scale_line.text_spec(answers.solution.given.loads, limits))
       + added_if(options.compare, answer_lines.old_answer(answers.old_loads))
       + added_if(options.holes, answer_lines.hole_table(answers.solution))
-      + correction_lines.list_spec(wrong, answers).join("")
+      + correction_lines.list_spec(recheck.check(exercise.printed, answers)).join("")
       + "\n"
 }
 

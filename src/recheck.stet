@@ -1,11 +1,14 @@
 // Rechecks the answers that were printed for an exercise.
 
+part recheck/loads
+
 import json { Json }
 import ./answers { Answers }
 import ./balance { rounding_allowance_lb }
-import ./reload { Change, Reload, Remedy }
+import ./blame
+import ./reload { Change, Reload }
 import ./shipment { Shipment }
-import ./slider { Solution, loads_in, works_in }
+import ./slider { loads_in, works_in }
 import ./truck { Hole, Limits, Load, Loads }
 
 // An answer that's left out wasn't printed. The first five are for the exercise's own hole.
@@ -23,167 +26,169 @@ pub data Printed {
 // Any other null is refused, so that it can't go unchecked as if it were left out.
 Printed is Json { null_is_none = false }
 
-// Returns just the printed answers that need correcting.
-pub fn wrong_answers(printed: Printed, answers: Answers) -> Printed {
-  spec problem = answers.shipment.problem()
+// A printed answer that's wrong, and the key's own.
+pub data Correction<T> { printed: T, right: T }
+
+// Each is none if its answer is right, or wasn't printed.
+pub data Corrections {
+  loads: LoadCorrections,
+  gross: Correction<Int>?,
+  legal: Correction<Bool>?,
+  workable_holes: Correction<List<Hole>>?,
+  recommended_hole: Correction<Hole?>?,
+  reload: Correction<Reload?>?,
+}
+
+// Each answer's rule is claimed by the function that checks it. The claims here are about the
+// outcome.
+pub fn check(printed: Printed, answers: Answers) -> Corrections {
+  claim result.count() == wrong_count(answers.shipment, printed)
+
+  // Whatever the rules say, a trainee who adds up the corrected loads gets the truck's weight.
   spec actual = answers.solution.given.loads
-  spec is_exact = must_be_exact(printed, actual, problem.limits)
-  claim marks(
-    result.steer_lb,
-    printed.steer_lb,
-    is_right_load(printed.steer_lb, actual.steer_lb, problem.limits.steer_lb, is_exact),
-  )
-  claim marks(
-    result.drive_lb,
-    printed.drive_lb,
-    is_right_load(printed.drive_lb, actual.drive_lb, problem.limits.drive_lb, is_exact),
-  )
-  claim marks(
-    result.trailer_lb,
-    printed.trailer_lb,
-    is_right_load(printed.trailer_lb, actual.trailer_lb, problem.limits.trailer_lb, is_exact),
-  )
-  claim marks(
-    result.gross_lb,
-    printed.gross_lb,
-    printed.gross_lb is some(gross)
-      and gross == actual.steer_lb + actual.drive_lb + actual.trailer_lb,
-  )
-  claim marks(result.legal, printed.legal, printed.legal == answers.solution.given.is_workable())
-  claim marks(
-    result.workable_holes,
-    printed.workable_holes,
-    printed.workable_holes is some(holes)
-      and every hole: Hole { holes.has(hole) == answers.solution.has_workable(hole) },
-  )
-  claim marks(result.recommended_hole, printed.recommended_hole, match printed.recommended_hole {
-    some(some(hole)) => answers.solution.has_workable(hole)
-    else => every hole: Hole { not answers.solution.has_workable(hole) }
-  })
-
-  claim marks(result.reload, printed.reload, match printed.reload {
-    some(some(advice)) => (every hole: Hole { not answers.solution.has_workable(hole) })
-      and answers.shipment is :stowed(stowage)
-      and reload.works_after(stowage, advice.change, advice.hole)
-      and (advice.change is not :take_off(_) or answers.remedy?.reload.change is some(:take_off(_)))
-    else => answers.remedy is none
-  })
-
-  // Whatever the rules above say, a trainee who adds up the corrected loads gets the truck's
-  // weight, and nobody is told to change a load that's the key's own.
   claim if (printed.steer_lb, printed.drive_lb, printed.trailer_lb)
       is (some(steer), some(drive), some(trailer)) {
-    (if result.steer_lb is none { steer } else { actual.steer_lb })
-        + (if result.drive_lb is none { drive } else { actual.drive_lb })
-        + (if result.trailer_lb is none { trailer } else { actual.trailer_lb })
+    (result.loads.steer?.right else steer)
+        + (result.loads.drive?.right else drive)
+        + (result.loads.trailer?.right else trailer)
       == actual.steer_lb + actual.drive_lb + actual.trailer_lb
   }
 
-  claim if printed.steer_lb == actual.steer_lb { result.steer_lb is none }
-  claim if printed.drive_lb == actual.drive_lb { result.drive_lb is none }
-  claim if printed.trailer_lb == actual.trailer_lb { result.trailer_lb is none }
+  // Nobody is told to change a load that's the key's own.
+  claim if printed.steer_lb == actual.steer_lb { result.loads.steer is none }
+  claim if printed.drive_lb == actual.drive_lb { result.loads.drive is none }
+  claim if printed.trailer_lb == actual.trailer_lb { result.loads.trailer is none }
 
-  limits = answers.shipment.problem().limits
-  loads = answers.solution.given.loads
-  workable = Set.of(answers.solution.workable_holes())
-  var wrong = Printed {
-    steer_lb: unless(
-      printed.steer_lb,
-      load => is_right_alone(load, loads.steer_lb, limits.steer_lb),
-    ),
-    drive_lb: unless(
-      printed.drive_lb,
-      load => is_right_alone(load, loads.drive_lb, limits.drive_lb),
-    ),
-    trailer_lb: unless(
-      printed.trailer_lb,
-      load => is_right_alone(load, loads.trailer_lb, limits.trailer_lb),
-    ),
-    gross_lb: unless(printed.gross_lb, gross => gross == loads.gross_lb()),
-    legal: unless(printed.legal, legal => legal == answers.solution.given.is_workable()),
-    workable_holes: unless(printed.workable_holes, holes => Set.of(holes) == workable),
-    recommended_hole: unless(printed.recommended_hole, advice => {
-      if advice is some(hole) { workable.has(hole) } else { workable.is_empty() }
-    }),
-    reload: unless(printed.reload, answer => {
-      advice = answer else return answers.remedy is none
-
-      // The key takes a pallet off only if no move or swap would do.
-      is_needless =
-        advice.change is :take_off(_) and answers.remedy?.reload.change is not some(:take_off(_))
-      workable.is_empty()
-        and not is_needless
-        and answers.shipment is :stowed(stowage)
-        and advice.works(stowage)
-    }),
+  // No answer that stands leaves cargo behind that could be carried.
+  claim if printed.reload is some(some(Reload { change: :take_off(_), .. }))
+      and result.reload is none
+      and answers.shipment is :stowed(stowage) {
+    every other: Change {
+      if reload.helps(stowage, other) { other is :take_off(_) }
+    }
   }
 
-  // Three loads that would still miss the total get no allowance.
-  if corrected_total(printed, wrong, loads) is some(total) and total != loads.gross_lb() {
-    wrong.steer_lb = unless(printed.steer_lb, load => load == loads.steer_lb)
-    wrong.drive_lb = unless(printed.drive_lb, load => load == loads.drive_lb)
-    wrong.trailer_lb = unless(printed.trailer_lb, load => load == loads.trailer_lb)
+  Corrections {
+    loads: check_loads(printed, answers),
+    gross: check_gross(printed, answers),
+    legal: check_legal(printed, answers),
+    workable_holes: check_workable_holes(printed, answers),
+    recommended_hole: check_recommended_hole(printed, answers),
+    reload: check_reload(printed, answers),
   }
-
-  wrong
 }
 
-// Judges a load by itself. One that's within the allowance is still wrong if it would mislead about
-// its limit.
-pub fn is_right_alone(load: Load, actual: Load, limit: Int?) -> Bool {
-  not truck.crosses_limit(load, actual, limit) and (load - actual).abs() <= rounding_allowance_lb
+fn check_gross(printed: Printed, answers: Answers) -> Correction<Int>? {
+  spec actual = answers.solution.given.loads
+  spec total_lb = actual.steer_lb + actual.drive_lb + actual.trailer_lb
+  claim corrects(
+    result,
+    printed.gross_lb,
+    total_lb,
+    printed.gross_lb is some(gross) and gross == total_lb,
+  )
+
+  right = answers.loads().gross_lb()
+  correct_unless<Int>(try printed.gross_lb, right, gross => gross == right)
 }
 
-// Adds up the printed loads, with the wrong ones corrected. It's none unless all three were
-// printed.
-fn corrected_total(printed: Printed, wrong: Printed, loads: Loads) -> Int? {
-  steer_lb = if wrong.steer_lb is none { try printed.steer_lb } else { loads.steer_lb }
-  drive_lb = if wrong.drive_lb is none { try printed.drive_lb } else { loads.drive_lb }
-  trailer_lb = if wrong.trailer_lb is none { try printed.trailer_lb } else { loads.trailer_lb }
-  steer_lb + drive_lb + trailer_lb
+fn check_legal(printed: Printed, answers: Answers) -> Correction<Bool>? {
+  spec is_legal = answers.solution.given.is_workable()
+  claim corrects(result, printed.legal, is_legal, printed.legal == is_legal)
+
+  right = answers.solution.given.is_workable()
+  correct_unless(try printed.legal, right, legal => legal == right)
 }
 
-fn unless<T: Copy>(answer: T?, is_right: fn(T) -> Bool) -> T? {
-  if is_right(try answer) { none } else { answer }
+fn check_workable_holes(printed: Printed, answers: Answers) -> Correction<List<Hole>>? {
+  claim corrects(
+    result,
+    printed.workable_holes,
+    answers.solution.workable_holes(),
+    printed.workable_holes is some(holes)
+      and every hole: Hole { holes.has(hole) == answers.solution.has_workable(hole) },
+  )
+
+  right = answers.solution.workable_holes()
+  correct_unless(try printed.workable_holes, right, holes => Set.of(holes) == Set.of(right))
 }
 
-// An answer is marked for correction exactly when it isn't right.
-spec fn marks<T: Exact>(marked: T?, printed: T?, is_right: Bool) -> Bool {
-  if is_right { marked is none } else { marked == printed }
+// Any workable hole is right, even if the key recommends another.
+fn check_recommended_hole(printed: Printed, answers: Answers) -> Correction<Hole?>? {
+  claim corrects(
+    result,
+    printed.recommended_hole,
+    answers.solution.recommended?.hole,
+    match printed.recommended_hole {
+      some(some(hole)) => answers.solution.has_workable(hole)
+      else => every hole: Hole { not answers.solution.has_workable(hole) }
+    },
+  )
+
+  correct_unless(try printed.recommended_hole, answers.solution.recommended?.hole, advice => {
+    workable = answers.solution.workable_holes()
+    if advice is some(hole) { workable.has(hole) } else { workable.is_empty() }
+  })
 }
 
-spec fn is_right_load(printed: Int?, actual: Int, limit: Int?, is_exact: Bool) -> Bool {
-  if is_exact { printed == actual } else { is_right_alone_spec(printed, actual, limit) }
+fn check_reload(printed: Printed, answers: Answers) -> Correction<Reload?>? {
+  claim corrects(
+    result,
+    printed.reload,
+    answers.remedy?.reload,
+    printed.reload is some(advice) and is_right_reload_spec(answers.shipment, advice),
+  )
+
+  correct_unless(
+    try printed.reload,
+    answers.remedy?.reload,
+    advice => is_right_reload(answers, advice),
+  )
 }
 
-// All three loads were printed, and the errors in those that are near don't cancel out.
-spec fn must_be_exact(printed: Printed, actual: Loads, limits: Limits) -> Bool {
-  steer = printed.steer_lb else return false
-  drive = printed.drive_lb else return false
-  trailer = printed.trailer_lb else return false
-  allowed_error(steer, actual.steer_lb, limits.steer_lb)
-      + allowed_error(drive, actual.drive_lb, limits.drive_lb)
-      + allowed_error(trailer, actual.trailer_lb, limits.trailer_lb)
-    != 0
+// A change needn't be the key's, but it has to be needed, and to work.
+fn is_right_reload(answers: Answers, printed: Reload?) -> Bool {
+  claim result == is_right_reload_spec(answers.shipment, printed)
+
+  advice = printed else return answers.remedy is none
+  :stowed(stowage) = answers.shipment else return false
+
+  // The key takes a pallet off only if no move or swap would do.
+  is_needless =
+    advice.change is :take_off(_) and answers.remedy?.reload.change is not some(:take_off(_))
+  answers.solution.recommended is none and not is_needless and advice.works(stowage)
 }
 
-spec fn allowed_error(printed: Int, actual: Int, limit: Int?) -> Int {
-  if is_right_alone_spec(printed, actual, limit) { printed - actual } else { 0 }
+spec fn is_right_reload_spec(shipment: Shipment, printed: Reload?) -> Bool {
+  opaque
+  :stowed(stowage) = shipment else return printed is none
+  advice = printed else return reload.is_none_right(stowage)
+  not slider.some_hole_works(stowage.problem)
+    and reload.works_after(stowage, advice.change, advice.hole)
+    and not (advice.change is :take_off(_) and reload.can_carry_all(stowage))
 }
 
-// The printed load is within a pound, and on the same side of its limit.
-pub spec fn is_right_alone_spec(printed: Int?, actual: Int, limit: Int?) -> Bool {
-  load = printed else return false
-  if limit is some(most) and min(load, actual) <= most < max(load, actual) { return false }
-  actual - 1 <= load <= actual + 1
+fn correct_unless<T: Copy>(printed: T, right: T, is_right: fn(T) -> Bool) -> Correction<T>? {
+  if is_right(printed) { none } else { Correction { printed, right } }
 }
 
-// The number of answers that are here.
-pub spec fn Printed.count(self) -> Int {
-  Int(@steer_lb is not none)
-    + Int(@drive_lb is not none)
-    + Int(@trailer_lb is not none)
-    + Int(@gross_lb is not none)
+// A printed answer is corrected exactly when it isn't right, and then to `right`.
+spec fn corrects<T: Equal>(
+  correction: Correction<T>?,
+  printed: T?,
+  right: T,
+  is_right: Bool,
+) -> Bool {
+  answer = printed else return correction is none
+  if is_right { return correction is none }
+  correction is some(made) and made.printed == answer and made.right == right
+}
+
+pub spec fn Corrections.count(self) -> Int {
+  Int(@loads.steer is not none)
+    + Int(@loads.drive is not none)
+    + Int(@loads.trailer is not none)
+    + Int(@gross is not none)
     + Int(@legal is not none)
     + Int(@workable_holes is not none)
     + Int(@recommended_hole is not none)
@@ -197,7 +202,7 @@ pub spec fn wrong_count(shipment: Shipment, printed: Printed) -> Int {
   limits = problem.limits
   actual = loads_in(problem, problem.hole)
   Loads { steer_lb, drive_lb, trailer_lb } = actual
-  is_exact = must_be_exact(printed, actual, limits)
+  is_exact = must_be_exact_spec(printed, actual, limits)
   Int(
     printed.steer_lb is some(load) and not is_right_load(load, steer_lb, limits.steer_lb, is_exact)
   )
@@ -217,73 +222,28 @@ pub spec fn wrong_count(shipment: Shipment, printed: Printed) -> Int {
     )
     + Int(printed.recommended_hole is some(some(hole)) and not works_in(problem, hole))
     + Int(printed.recommended_hole is some(none) and any hole: Hole { works_in(problem, hole) })
-    + Int(printed.reload is some(advice) and not is_right_reload(shipment, advice))
-}
-
-pub spec fn is_right_reload(shipment: Shipment, printed: Reload?) -> Bool {
-  opaque
-  :stowed(stowage) = shipment else return printed is none
-  advice = printed else return reload.is_none_right(stowage)
-  not slider.some_hole_works(stowage.problem)
-    and reload.works_after(stowage, advice.change, advice.hole)
-    and not (advice.change is :take_off(_) and reload.can_carry_all(stowage))
-}
-
-// The answers that are marked are those that are wrong, going by the exercise alone.
-pub proof fn marks_the_wrong_answers(printed: Printed, answers: Answers) {
-  spec shipment = answers.shipment
-  spec wrong = wrong_answers(printed, answers)
-  claim marks(
-    wrong.reload,
-    printed.reload,
-    printed.reload is some(advice) and is_right_reload(shipment, advice),
-  )
-  claim wrong.count() == wrong_count(shipment, printed)
-
-  // Whatever counts as right, no answer that stands leaves cargo behind that could be carried.
-  claim if printed.reload is some(some(Reload { change: :take_off(_), .. }))
-      and wrong.reload is none {
-    every other: Change {
-      if shipment is :stowed(stowage) and reload.helps(stowage, other) { other is :take_off(_) }
-    }
-  }
+    + Int(printed.reload is some(advice) and not is_right_reload_spec(shipment, advice))
 }
 
 // Once the corrections are made, a second run finds nothing to correct.
 pub proof fn corrections_settle(printed: Printed, answers: Answers) {
-  spec wrong = wrong_answers(printed, answers)
-  spec second = corrected(printed, wrong, answers.solution, answers.remedy)
-  claim wrong_answers(second, answers).count() == 0
+  claim check(corrected(printed, check(printed, answers)), answers).count() == 0
 }
 
 // The printed answers, with the key's own in place of those that are wrong.
-spec fn corrected(
-  printed: Printed,
-  wrong: Printed,
-  solution: Solution,
-  remedy: Remedy?,
-) -> Printed {
-  Loads { steer_lb, drive_lb, trailer_lb } = solution.given.loads
+spec fn corrected(printed: Printed, made: Corrections) -> Printed {
   Printed {
-    steer_lb: replaced(printed.steer_lb, wrong.steer_lb, steer_lb),
-    drive_lb: replaced(printed.drive_lb, wrong.drive_lb, drive_lb),
-    trailer_lb: replaced(printed.trailer_lb, wrong.trailer_lb, trailer_lb),
-    gross_lb: replaced(printed.gross_lb, wrong.gross_lb, Load.of(steer_lb + drive_lb + trailer_lb)),
-    legal: replaced(printed.legal, wrong.legal, solution.given.is_workable()),
-    workable_holes: replaced(
-      printed.workable_holes,
-      wrong.workable_holes,
-      solution.workable_holes(),
-    ),
-    recommended_hole: replaced(
-      printed.recommended_hole,
-      wrong.recommended_hole,
-      some(solution.recommended?.hole),
-    ),
-    reload: replaced(printed.reload, wrong.reload, some(remedy?.reload)),
+    steer_lb: made.loads.steer?.right else printed.steer_lb,
+    drive_lb: made.loads.drive?.right else printed.drive_lb,
+    trailer_lb: made.loads.trailer?.right else printed.trailer_lb,
+    gross_lb: if made.gross is some(gross) { Load.of(gross.right) } else { printed.gross_lb },
+    legal: replaced(printed.legal, made.legal),
+    workable_holes: replaced(printed.workable_holes, made.workable_holes),
+    recommended_hole: replaced(printed.recommended_hole, made.recommended_hole),
+    reload: replaced(printed.reload, made.reload),
   }
 }
 
-spec fn replaced<T>(printed: T?, marked: T?, right: T?) -> T? {
-  if marked is none { printed } else { right }
+spec fn replaced<T>(printed: T?, correction: Correction<T>?) -> T? {
+  if correction is some(made) { some(made.right) } else { printed }
 }

@@ -1,10 +1,21 @@
 import ./samples { cargo_of, highway, simple_van }
 import ./slider { Problem }
 
-// In hole 5, the loads are 11,000, 27,000 and 34,000 lb. Holes 5 to 11 are workable.
+// Returns the printed answers that are corrected. In hole 5, the loads are 11,000, 27,000 and
+// 34,000 lb. Holes 5 to 11 are workable.
 fn recheck(printed: Printed, limits: Limits = highway) -> Printed {
   problem = Problem { rig: simple_van, cargo: cargo_of([(40_000, 296)]), limits, hole: 5 }
-  wrong_answers(printed, Answers.work_out(:weighed(problem)))
+  made = check(printed, Answers.work_out(:weighed(problem)))
+  Printed {
+    steer_lb: made.loads.steer?.printed,
+    drive_lb: made.loads.drive?.printed,
+    trailer_lb: made.loads.trailer?.printed,
+    gross_lb: made.gross?.printed,
+    legal: made.legal?.printed,
+    workable_holes: made.workable_holes?.printed,
+    recommended_hole: made.recommended_hole.map(correction => correction.printed),
+    reload: made.reload.map(correction => correction.printed),
+  }
 }
 
 test "right answers stand" {
@@ -51,4 +62,12 @@ test "when no hole works, only an empty list and no recommendation are right" {
 
   wrong = Printed { legal: true, workable_holes: [5], recommended_hole: 5 }
   expect recheck(wrong, limits) == wrong
+}
+
+// Each row has the printed load, the real one, its limit and the old calculation's load.
+test cause_of {
+  24_151, 24_150, none, 24_150   => :total
+  24_151, 24_150, none, 24_152   => :total
+  24_151, 24_150, 24_150, 24_150 => :unknown
+  24_151, 24_150, 24_150, 24_152 => :mid_trailer
 }
