@@ -72,9 +72,9 @@ spec fn added_if(is_asked_for: Bool, lines: [u8]) -> [u8] {
 fn print_key(exercises: [Exercise], options: Options) -> Size {
   claim if succeeds { result == total_wrong(exercises) }
 
-  // It prints each exercise's page, in order, then the count, and nothing else.
+  // It prints each exercise's page with these options, in order, then the count, and nothing else.
   claim before page_for(exercise, _) { exercises.get(page_for.calls.size) == exercise }
-  claim before page_for(_, passed) { passed.scale == options.scale }
+  claim before page_for(_, passed) { identical(passed, options) }
   claim if succeeds { page_for.calls.size == exercises.size }
   claim if succeeds {
     io.printed() == text_of(page_for.calls) + answer_lines.summary(exercises.size, result)
@@ -109,47 +109,50 @@ fn print_help(lines: [LogLine]) {
 fn report_lost_output(error: io.Error) -> u8 { io.report(3, "axle-key: output was lost: {error}") }
 
 fn main() -> u8 {
-  // The key is for the workbook that the command line names, and waits until all of that is read.
-  claim before print_key(exercises, _) {
+  // The key is for the workbook and the options on the command line, and waits until all of that
+  // workbook is read.
+  claim before print_key(exercises, passed) {
     any cli.read<Options>(_, _, _, _, _) returned options {
       any io.read_text(path, _) returned source {
-        path.display() == options.workbook.path().display()
+        identical(passed, options)
+          and path.display() == options.workbook.path().display()
           and workbook.is_read_from(source, exercises)
       }
     }
   }
 
-  claim before print_key(_, passed) {
-    any cli.read<Options>(_, _, _, _, _) returned options { passed.scale == options.scale }
-  }
-
-  claim print_key.calls.size <= 1
-  claim after workbook.read(_) returned _ { print_key called }
-  claim after io.read_text(_, _) returned _ { workbook.read called }
-  claim after cli.read<Options>(_, _, _, _, _) returned _ { io.read_text called }
+  // Each step that succeeds leads to the next, and there's never a second key.
   claim cli.read<Options>(_, _, _, _, _) called
+  claim after cli.read<Options>(_, _, _, _, _) returned _ { io.read_text called }
+  claim after io.read_text(_, _) returned _ { workbook.read called }
+  claim after workbook.read(_) returned _ { print_key called }
+  claim print_key.calls.size <= 1
 
-  // Whatever output is lost, the exit code is 3. So cli, which would choose its own, never prints.
-  claim if io.write_stdout failed _ { result == 3 }
-  claim before cli.read<Options>(_, _, _, _, prints_help) { not prints_help }
-  claim before cli.report(e) { e.reason is not :help }
-  claim never uses Stdout except [print_key, print_help, cli.read, cli.report]
-
-  // The exit code says whether any of the workbook's printed answers is wrong.
+  // Only a whole key or the help exits with 0 or 1. After a key, that says whether any printed
+  // answer is wrong.
+  claim if result <= 1 { print_key returned _ or print_help returned _ }
   claim every print_key(exercises, _) returned _ {
     result == if total_wrong(exercises) > 0 { 1 } else { 0 }
   }
 
-  claim if result <= 1 { print_key returned _ or print_help returned _ }
+  // A workbook that can't be used exits with 2, and gets no key.
+  claim if workbook.read failed _ or io.read_text failed _ {
+    result == 2 and print_key never called
+  }
+
+  // Help is printed only when it's asked for, and exits with 0.
   claim before print_help(_) {
     any cli.read<Options>(_, _, _, _, _) failed e { e.reason is :help }
   }
 
   claim if print_help returned _ { result == 0 }
+
+  // Whatever output is lost, the exit code is 3. So cli, which would choose its own, never prints.
+  claim if io.write_stdout failed _ { result == 3 }
   claim if print_key failed _ { result == 3 }
-  claim if workbook.read failed _ or io.read_text failed _ {
-    result == 2 and print_key never called
-  }
+  claim before cli.read<Options>(_, _, _, _, prints_help) { not prints_help }
+  claim before cli.report(e) { e.reason is not :help }
+  claim never uses Stdout except [print_key, print_help, cli.read, cli.report]
 
   options = cli.read<Options>("axle-key", prints_help: false) catch e {
     if e.reason is not :help { return cli.report(e) }
