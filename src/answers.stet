@@ -49,6 +49,7 @@ pub fn Answers.loads(self) -> Loads { @solution.given.loads }
 
 pub fn Answers.limits(self) -> Limits { @shipment.problem().limits }
 
+// The solution agrees with the problem, and its gross is one that a workbook could print.
 spec fn solves(problem: Problem, solution: Solution) -> Bool {
   solution.given.loads == loads_in(problem, problem.hole)
     and Load.of(solution.given.loads.gross_lb()) is not none
@@ -60,6 +61,8 @@ spec fn solves(problem: Problem, solution: Solution) -> Bool {
     }
 }
 
+// There's a reload just when one is right. It works, and its kind says whether a move or swap would
+// do.
 spec fn remedies(stowage: Stowage, remedy: Remedy?) -> Bool {
   best = remedy?.reload else return reload.is_none_right(stowage)
   not reload.is_none_right(stowage)

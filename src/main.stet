@@ -40,7 +40,6 @@ fn page_for(exercise: Exercise, options: Options) -> Page {
 
   var text = answer_lines.opening(exercise.name, answers) + answer_lines.reload_line(answers)
   if options.scale { text += scale_line.text(answers.loads(), answers.limits()) }
-
   if options.compare { text += answer_lines.old_answer(answers.old_loads) }
   if options.holes { text += answer_lines.hole_table(answers.solution) }
   ending = corrections.join("") + "\n"

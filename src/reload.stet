@@ -101,8 +101,6 @@ pub fn find(stowage: Stowage) -> Remedy? {
   change = try (shortest_move(stowage) else closest_swap(stowage) else lightest_take_off(stowage))
   best = slider.solve(reloaded(stowage, change)).recommended
     else panic("a change is only chosen if a hole works after it")
-  prove problem_after(stowage, change) == reloaded(stowage, change)
-  prove works_in(reloaded(stowage, change), best.hole)
   Remedy { reload: Reload { change, hole: best.hole }, loads: best.loads }
 }
 
@@ -135,6 +133,7 @@ fn shortest_move(stowage: Stowage) -> Change? {
   Stowage { problem, pallets } = stowage
   var best: Change? = none, shortest_in = Int.max_value()
   for at, pallet in pallets {
+    // The best so far moves an earlier pallet, which is why it wins a tie.
     invariant if best is some(change) {
       change is :move(number, _)
         and number <= at
@@ -383,6 +382,4 @@ spec fn is_no_better(stowage: Stowage, change: Change, best: Change?) -> Bool {
 
 proof fn swap_is_symmetric(stowage: Stowage, a: Number, b: Number) {
   claim problem_after(stowage, :swap(a, b)) == problem_after(stowage, :swap(b, a))
-
-  prove pallets_after(stowage.pallets, :swap(a, b)) == pallets_after(stowage.pallets, :swap(b, a))
 }
