@@ -1,5 +1,6 @@
 #!/bin/sh
-# Runs the built program, $PROGRAM, on the example workbook, and checks each exit code.
+# Runs the built program, $PROGRAM, on the example workbook, and checks exit codes 0 to 2.
+# lost_output.py checks 3.
 set -eu
 cp "$(dirname "$0")/../examples/workbook.json" book.json
 
@@ -23,12 +24,6 @@ expect_exit 0 "$PROGRAM" corrected.json
 printf '\377' > binary
 expect_exit 2 "$PROGRAM" binary
 expect_exit 2 "$PROGRAM" /dev/null
-[ ! -c /dev/full ] || expect_exit 3 sh -c '"$PROGRAM" book.json > /dev/full'
 
-for option in --help -h; do
-  expect_exit 0 "$PROGRAM" "$option"
-  if [ -c /dev/full ]; then
-    expect_exit 3 sh -c '"$PROGRAM" "$1" > /dev/full' sh "$option"
-    grep -qF 'axle-key: output was lost: ' err
-  fi
-done
+expect_exit 0 "$PROGRAM" --help
+expect_exit 0 "$PROGRAM" -h
