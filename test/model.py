@@ -14,31 +14,41 @@ import subprocess
 from fractions import Fraction
 
 GROUPS = ["steer_lb", "drive_lb", "trailer_lb"]
+ORDINARY_CASES = 1000
 
-# How often the three nearest 20 lb steps would miss the scale's gross, by each amount.
-missed_by = collections.Counter()
-
-# How often the scale puts each weight across its limit, by whether it's over in the key.
-crossed = collections.Counter()
+Book = collections.namedtuple("Book", "rigs limits exercises")
 
 
-def run(rigs, limits, exercises, to_correct=0):
+def run(book, *options):
     with open("book.json", "w") as file:
-        json.dump({"rigs": rigs, "limits": limits, "exercises": exercises}, file)
-    command = [os.environ["PROGRAM"], "--holes", "--compare", "book.json"]
-    key = subprocess.run(command, stdout=subprocess.PIPE, text=True)
+        json.dump(book._asdict(), file)
+    command = [os.environ["PROGRAM"], "--holes", "--compare", "book.json", *options]
+    return subprocess.run(command, stdout=subprocess.PIPE, text=True)
+
+
+def checked_answers(book, to_correct=0):
+    """Runs a workbook with and without --scale, and checks that line, the count and the exit code.
+    Returns each exercise's part of the plain key, without its commas."""
+    key = run(book)
+    check_count(key, len(book.exercises), to_correct)
+    check_scale_lines(key, run(book, "--scale"))
+    return key.stdout.replace(",", "").split("\n\n")[:-1]
+
+
+def check_count(key, exercises, to_correct):
     *answers, summary = key.stdout.replace(",", "").split("\n\n")
     assert key.returncode == (1 if to_correct else 0), key.returncode
-    assert len(answers) == len(exercises)
-    counted = rf"{len(exercises)} exercises? {to_correct} printed answers? to correct"
+    assert len(answers) == exercises
+    counted = rf"{exercises} exercises? {to_correct} printed answers? to correct"
     assert re.match(counted, summary), summary
 
-    scaled = subprocess.run(command + ["--scale"], stdout=subprocess.PIPE, text=True)
+
+def check_scale_lines(key, scaled):
+    """--scale adds the model's line to each exercise, and changes nothing else."""
     assert scaled.returncode == key.returncode, scaled.returncode
     *pages, last = key.stdout.split("\n\n")
     for page, wanted in zip(scaled.stdout.split("\n\n"), [*map(with_scale, pages), last], strict=True):
         assert page == wanted, f"{page}\nshould be\n{wanted}"
-    return answers
 
 
 def nearest_step(weight):
@@ -51,17 +61,26 @@ def on_the_scale(loads):
     gross = nearest_step(sum(loads))
     tickets = [ticket for ticket in itertools.product(*near) if sum(ticket) == gross]
     best = min(tickets, key=lambda ticket: sum(abs(a - b) for a, b in zip(ticket, loads)))
-    missed_by[sum(map(nearest_step, loads)) - gross] += 1
     return [*best, gross]
+
+
+def table_of(page):
+    """Returns the words of the steer, drive, trailer and gross rows, and the three axle loads."""
+    rows = [line.replace(",", "").split() for line in page.split("\n")[2:6]]
+    return rows, [int(row[1]) for row in rows[:3]]
+
+
+def across_limits(rows, ticket):
+    """Returns each weight that the ticket puts across its limit, and whether it's over in the key."""
+    return [(row[0], "over" in row) for row, weight in zip(rows, ticket)
+            if "limit" in row and (weight > int(row[4])) != ("over" in row)]
 
 
 def with_scale(page):
     """Adds the scale's line to an exercise's part of the key, going by the table that it shows."""
-    rows = [line.replace(",", "").split() for line in page.split("\n")[2:6]]
-    ticket = on_the_scale([int(row[1]) for row in rows[:3]])
-    across = [(row[0], "over" in row) for row, weight in zip(rows, ticket)
-              if "limit" in row and (weight > int(row[4])) != ("over" in row)]
-    crossed.update(across)
+    rows, loads = table_of(page)
+    ticket = on_the_scale(loads)
+    across = across_limits(rows, ticket)
     line = "  On the scale: steer {:,}, drive {:,}, trailer {:,}, gross {:,}".format(*ticket)
     if across:
         line += f" (on the wrong side of the limit: {', '.join(name for name, _ in across)})"
@@ -102,7 +121,7 @@ def listed(holes):
     return " ".join(f"{a}" if a == b else f"{a} to {b}" for a, b in zip(firsts, lasts)) or "none"
 
 
-def check(answer, rig, limits, exercise):
+def check_answer(answer, rig, limits, exercise):
     """Checks all but the corrections, and returns the right answers and the old loads."""
     slider = rig["trailer"]["slider"]
     tractor_lb = rig["tractor"]["steer_lb"] + rig["tractor"]["drive_lb"]
@@ -219,67 +238,110 @@ def random_case(name):
     return {"tractor": tractor, "trailer": trailer}, limits, exercise
 
 
-random.seed(1)
-rigs, limits, exercises = {}, {}, []
-for name in map(str, range(1000)):
-    rigs[name], limits[name], exercise = random_case(name)
-    exercises.append(exercise)
+def random_book():
+    book = Book({}, {}, [])
 
-# More cases, with a limit right at the load on one group or a pound under it.
-for name in map(str, range(1000, 1300)):
-    rigs[name], limits[name], exercise = random_case(name)
-    group, load = random.choice(list(zip(GROUPS, given_loads(rigs[name], exercise))))
-    limits[name][group] = max(int(load) - random.randint(0, 1), 0)
-    exercises.append(exercise)
+    def add_case():
+        """Returns the new exercise's limits, to be changed, and its loads."""
+        name = str(len(book.exercises))
+        book.rigs[name], book.limits[name], exercise = random_case(name)
+        book.exercises.append(exercise)
+        return book.limits[name], given_loads(book.rigs[name], exercise)
 
-# And more, with every limit within a scale's step of its weight.
-for name in map(str, range(1300, 1600)):
-    rigs[name], limits[name], exercise = random_case(name)
-    loads = given_loads(rigs[name], exercise)
-    for group, load in zip(GROUPS + ["gross_lb"], loads + [sum(loads)]):
-        limits[name][group] = max(int(load) + random.randint(-20, 20), 0)
-    exercises.append(exercise)
+    for _ in range(ORDINARY_CASES):
+        add_case()
 
-answers = run(rigs, limits, exercises)
-solved = [check(answer, rigs[exercise["rig"]], limits[exercise["limits"]], exercise)
-          for answer, exercise in zip(answers, exercises)]
-counts = [len(right["workable_holes"]) for right, _ in solved]
-assert 100 < counts[:1000].count(0) < 900, "the cases should have both outcomes"
-assert min(missed_by[-20], missed_by[0], missed_by[20]) > 100, "steps should miss the gross both ways"
-assert len(crossed) == 8 and min(crossed.values()) > 10, "each weight should cross its limit both ways"
+    # More cases, with a limit right at the load on one group or a pound under it.
+    for _ in range(300):
+        limits, loads = add_case()
+        group, load = random.choice(list(zip(GROUPS, loads)))
+        limits[group] = max(int(load) - random.randint(0, 1), 0)
 
-# Printed answers add their corrections to the key, and change nothing else in it.
-with_printed, corrected, expected, seen = [], [], [], collections.Counter()
-for exercise, answer, (right, old) in zip(exercises, answers, solved):
-    printed = random_printed(right, old)
-    lines = corrections(printed, right, old, limits[exercise["limits"]])
-    with_printed.append(dict(exercise, printed=printed))
-    corrected.append(dict(exercise, printed={**printed, **{name: right[name] for name in lines}}))
-    expected.append("\n".join([answer, *lines.values()]))
-    seen.update((name, name in lines) for name in printed)
-assert len(seen) == 14 and min(seen.values()) > 50, "each answer should be both right and wrong"
-assert "".join(expected).count("add up") > 50, "some loads should be corrected for the total"
-to_correct = sum(count for (_, is_wrong), count in seen.items() if is_wrong)
-for answer, wanted in zip(run(rigs, limits, with_printed, to_correct), expected):
-    assert answer == wanted, f"{answer}\nshould be\n{wanted}"
+    # And more, with every limit within a scale's step of its weight.
+    for _ in range(300):
+        limits, loads = add_case()
+        for group, load in zip(GROUPS + ["gross_lb"], loads + [sum(loads)]):
+            limits[group] = max(int(load) + random.randint(-20, 20), 0)
+    return book
 
-# Once those corrections are made, three loads add up, and nothing is left to correct.
-for exercise, (right, _) in zip(corrected, solved):
-    loads = [exercise["printed"].get(name) for name in GROUPS]
-    assert None in loads or sum(loads) == right["gross_lb"], exercise
-assert run(rigs, limits, corrected) == answers
 
-most = 1_000_000_000
-largest = {
-    "tractor": {"steer_lb": most, "drive_lb": most, "wheelbase_in": 10000, "fifth_wheel_in": -9999},
-    "trailer": {"length_in": 10000, "kingpin_in": 0, "body_lb": most, "body_center_in": 10000,
-                "slider": {"weight_lb": most, "first_hole_in": 1, "spacing_in": 1, "holes": 10000}},
-}
-exercise = {"name": "largest", "rig": "largest", "limits": "none", "hole": 1,
-            "pallets": [{"weight_lb": most, "center_in": 9999}]}
-[answer] = run({"largest": largest}, {"none": {}}, [exercise])
-check(answer, largest, {}, exercise)
+def check_answers(book, answers):
+    """Returns each exercise's right answers and old loads."""
+    solved = [check_answer(answer, book.rigs[exercise["rig"]], book.limits[exercise["limits"]], exercise)
+              for answer, exercise in zip(answers, book.exercises)]
+    with_no_hole = sum(not right["workable_holes"] for right, _ in solved[:ORDINARY_CASES])
+    assert 100 < with_no_hole < 900, "the cases should have both outcomes"
+    return solved
 
-in_pieces = dict(exercise, pallets=[{"weight_lb": 10000, "center_in": 9999}] * 100_000)
-assert run({"largest": largest}, {"none": {}}, [in_pieces]) == [answer]
-assert run(rigs, limits, exercises * 10) == run(rigs, limits, exercises) * 10
+
+def check_scale_cases_vary(answers):
+    missed_by, crossed = collections.Counter(), collections.Counter()
+    for rows, loads in map(table_of, answers):
+        missed_by[sum(map(nearest_step, loads)) - nearest_step(sum(loads))] += 1
+        crossed.update(across_limits(rows, on_the_scale(loads)))
+    assert min(missed_by[-20], missed_by[0], missed_by[20]) > 100, "steps should miss the gross both ways"
+    assert len(crossed) == 8 and min(crossed.values()) > 10, "each weight should cross its limit both ways"
+
+
+def check_corrections(book, answers, solved):
+    """Printed answers add their corrections to the key, and change nothing else in it.
+    Returns the workbook with those corrections made."""
+    with_printed, corrected, expected, verdicts = [], [], [], collections.Counter()
+    for exercise, answer, (right, old) in zip(book.exercises, answers, solved):
+        printed = random_printed(right, old)
+        lines = corrections(printed, right, old, book.limits[exercise["limits"]])
+        with_printed.append(dict(exercise, printed=printed))
+        corrected.append(dict(exercise, printed={**printed, **{name: right[name] for name in lines}}))
+        expected.append("\n".join([answer, *lines.values()]))
+        verdicts.update((name, name in lines) for name in printed)
+    assert len(verdicts) == 14 and min(verdicts.values()) > 50, "each answer should be both right and wrong"
+    assert "".join(expected).count("add up") > 50, "some loads should be corrected for the total"
+
+    to_correct = sum(count for (_, is_wrong), count in verdicts.items() if is_wrong)
+    for answer, wanted in zip(checked_answers(book._replace(exercises=with_printed), to_correct), expected):
+        assert answer == wanted, f"{answer}\nshould be\n{wanted}"
+    return book._replace(exercises=corrected)
+
+
+def check_corrections_settle(corrected, answers, solved):
+    """Once the corrections are made, three loads add up, and nothing is left to correct."""
+    for exercise, (right, _) in zip(corrected.exercises, solved):
+        loads = [exercise["printed"].get(name) for name in GROUPS]
+        assert None in loads or sum(loads) == right["gross_lb"], exercise
+    assert checked_answers(corrected) == answers
+
+
+def check_largest_trailer():
+    most = 1_000_000_000
+    largest = {
+        "tractor": {"steer_lb": most, "drive_lb": most, "wheelbase_in": 10000, "fifth_wheel_in": -9999},
+        "trailer": {"length_in": 10000, "kingpin_in": 0, "body_lb": most, "body_center_in": 10000,
+                    "slider": {"weight_lb": most, "first_hole_in": 1, "spacing_in": 1, "holes": 10000}},
+    }
+    exercise = {"name": "largest", "rig": "largest", "limits": "none", "hole": 1,
+                "pallets": [{"weight_lb": most, "center_in": 9999}]}
+    book = Book({"largest": largest}, {"none": {}}, [exercise])
+    [answer] = checked_answers(book)
+    check_answer(answer, largest, {}, exercise)
+
+    in_pieces = dict(exercise, pallets=[{"weight_lb": 10000, "center_in": 9999}] * 100_000)
+    assert checked_answers(book._replace(exercises=[in_pieces])) == [answer]
+
+
+def check_many_exercises(book):
+    assert checked_answers(book._replace(exercises=book.exercises * 10)) == checked_answers(book) * 10
+
+
+def main():
+    random.seed(1)
+    book = random_book()
+    answers = checked_answers(book)
+    solved = check_answers(book, answers)
+    check_scale_cases_vary(answers)
+    corrected = check_corrections(book, answers, solved)
+    check_corrections_settle(corrected, answers, solved)
+    check_largest_trailer()
+    check_many_exercises(book)
+
+
+main()
