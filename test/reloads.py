@@ -11,6 +11,14 @@ import subprocess
 from random import randint as pick
 
 GROUPS = ["steer_lb", "drive_lb", "trailer_lb"]
+NOT_ENOUGH = ["  Reload: none, as one change isn't enough"]
+
+TIGHT = {"steer_lb": 12000, "drive_lb": 20000, "trailer_lb": 20000}
+VAN = {"tractor": {"steer_lb": 10400, "drive_lb": 8200, "wheelbase_in": 230, "fifth_wheel_in": 12},
+       "trailer": {"length_in": 636, "kingpin_in": 36, "body_lb": 10500, "body_center_in": 310,
+                   "slider": {"weight_lb": 3500, "first_hole_in": 420, "spacing_in": 6, "holes": 15}}}
+LONGEST_TRAILER = dict(VAN["trailer"], length_in=10000, kingpin_in=0,
+                       slider={"weight_lb": 3500, "first_hole_in": 1, "spacing_in": 1, "holes": 10000})
 
 # A pallet here is its weight, center and length.
 Case = collections.namedtuple("Case", "rig limits hole pallets printed", defaults=[{}])
@@ -112,7 +120,7 @@ def words(reload):
 
 def key_lines(case, best):
     if best is None:
-        return [] if workable(case, case.pallets) else ["  Reload: none, as one change isn't enough"]
+        return [] if workable(case, case.pallets) else NOT_ENOUGH
     loads, _, _ = loads_in(case.rig, after(case.pallets, best), best["hole"])
     return ["  Reload: {} (steer {:,}, drive {:,}, trailer {:,})".format(words(best), *loads)]
 
@@ -162,59 +170,92 @@ def kind_of(reload):
     return next(iter(reload)) if reload else None
 
 
-random.seed(1)
-cases = [random_case() for _ in range(4000)]
-bests = [best_reload(case) for case in cases]
-expected = [key_lines(case, best) for case, best in zip(cases, bests)]
-code, pages = run(cases)
-for case, page, lines in zip(cases, pages, expected):
-    assert page == lines, (case, page, lines)
-assert code == 0
-seen = collections.Counter((kind_of(best), len(lines)) for best, lines in zip(bests, expected))
-assert len(seen) == 5 and min(seen.values()) > 100, f"each outcome should be common: {seen}"
+def is_right(case, best, printed):
+    """Judges a printed reload by the rule in README.md."""
+    if printed is None:
+        return best is None
+    return is_needed_and_works(case, printed) and not is_needless_take_off(case, printed)
 
-with_printed, seen, needless = [], collections.Counter(), 0
-for case, best in zip(cases, bests):
-    printed = random_printed(case, best)
-    is_right = best is None if printed is None else (
-        not workable(case, case.pallets) and printed["hole"] in holes_after(case, printed))
-    if is_right and kind_of(printed) == "take_off":
-        is_right = not any(holes_after(case, each) for each in changes(case) if "take_off" not in each)
-        needless += not is_right
-    line = f"  Correct reload: printed {words(printed)}, should be {words(best)}"
-    with_printed.append((case._replace(printed={"reload": printed}), [] if is_right else [line]))
-    seen[kind_of(printed), is_right] += 1
-assert len(seen) == 8 and min(seen.values()) > 30, f"each kind should be right and wrong: {seen}"
-assert needless > 30, f"some take-offs should work where a move or swap would do: {needless}"
-code, pages = run([case for case, _ in with_printed])
-for (case, correction), page, lines in zip(with_printed, pages, expected):
-    assert page == lines + correction, (case, page, lines + correction)
-assert code == 1
 
-# With the key's own reloads printed, nothing is left to correct.
-corrected = [case._replace(printed={"reload": best}) for case, best in zip(cases, bests)]
-assert run(corrected) == (0, expected)
+def is_needed_and_works(case, reload):
+    return not workable(case, case.pallets) and reload["hole"] in holes_after(case, reload)
 
-# These have many free places, and every change has to be tried.
-none = ["  Reload: none, as one change isn't enough"]
-tight = {"steer_lb": 12000, "drive_lb": 20000, "trailer_lb": 20000}
-van = {"tractor": {"steer_lb": 10400, "drive_lb": 8200, "wheelbase_in": 230, "fifth_wheel_in": 12},
-       "trailer": {"length_in": 636, "kingpin_in": 36, "body_lb": 10500, "body_center_in": 310,
-                   "slider": {"weight_lb": 3500, "first_hole_in": 420, "spacing_in": 6, "holes": 15}}}
-ordinary = Case(van, tight, 1, [(1700, 6 + 12 * at, 12) for at in range(26)])
-assert run([ordinary] * 1000, seconds=10) == (0, [none] * 1000)
 
-slider = {"weight_lb": 3500, "first_hole_in": 1, "spacing_in": 1, "holes": 10000}
-largest = dict(van, trailer=dict(van["trailer"], length_in=10000, kingpin_in=0, slider=slider))
-half_full = Case(largest, tight, 1, [(10, center, 1) for center in range(1, 10000, 2)])
-full = Case(largest, tight, 1, [(10, center, 1) for center in range(1, 10000)])
-assert run([half_full, full]) == (0, [none, none])
+def is_needless_take_off(case, reload):
+    """It works, but so would a move or a swap."""
+    return (kind_of(reload) == "take_off" and is_needed_and_works(case, reload)
+            and any(holes_after(case, each) for each in changes(case) if "take_off" not in each))
 
-# Here the numbers are as large as they may be, and so are the products in the search.
-most = 1_000_000_000
-heaviest = {
-    "tractor": {"steer_lb": most, "drive_lb": most, "wheelbase_in": 10000, "fifth_wheel_in": -10000},
-    "trailer": dict(largest["trailer"], body_lb=most, body_center_in=10000,
-                    slider=dict(slider, weight_lb=most, first_hole_in=9999, holes=2))}
-case = Case(heaviest, {"drive_lb": most}, 1, [(most, 5000, 2)])
-assert run([case]) == (0, [key_lines(case, best_reload(case))])
+
+def check_reloads(cases, bests, expected):
+    code, pages = run(cases)
+    for case, page, lines in zip(cases, pages, expected):
+        assert page == lines, (case, page, lines)
+    assert code == 0
+
+    outcomes = collections.Counter((kind_of(best), len(lines)) for best, lines in zip(bests, expected))
+    assert len(outcomes) == 5 and min(outcomes.values()) > 100, f"each outcome should be common: {outcomes}"
+
+
+def check_corrections(cases, bests, expected):
+    with_printed, verdicts, needless = [], collections.Counter(), 0
+    for case, best in zip(cases, bests):
+        printed = random_printed(case, best)
+        stands = is_right(case, best, printed)
+        line = f"  Correct reload: printed {words(printed)}, should be {words(best)}"
+        with_printed.append((case._replace(printed={"reload": printed}), [] if stands else [line]))
+        verdicts[kind_of(printed), stands] += 1
+        needless += is_needless_take_off(case, printed)
+    assert len(verdicts) == 8 and min(verdicts.values()) > 30, f"each kind should be right and wrong: {verdicts}"
+    assert needless > 30, f"some take-offs should work where a move or swap would do: {needless}"
+
+    code, pages = run([case for case, _ in with_printed])
+    for (case, correction), page, lines in zip(with_printed, pages, expected):
+        assert page == lines + correction, (case, page, lines + correction)
+    assert code == 1
+
+
+def check_corrections_settle(cases, bests, expected):
+    """With the key's own reloads printed, nothing is left to correct."""
+    corrected = [case._replace(printed={"reload": best}) for case, best in zip(cases, bests)]
+    assert run(corrected) == (0, expected)
+
+
+def check_speed_on_ordinary_exercises():
+    """These have many free places, and every change has to be tried."""
+    ordinary = Case(VAN, TIGHT, 1, [(1700, 6 + 12 * at, 12) for at in range(26)])
+    assert run([ordinary] * 1000, seconds=10) == (0, [NOT_ENOUGH] * 1000)
+
+
+def check_longest_trailer():
+    longest = dict(VAN, trailer=LONGEST_TRAILER)
+    half_full = Case(longest, TIGHT, 1, [(10, center, 1) for center in range(1, 10000, 2)])
+    full = Case(longest, TIGHT, 1, [(10, center, 1) for center in range(1, 10000)])
+    assert run([half_full, full]) == (0, [NOT_ENOUGH, NOT_ENOUGH])
+
+
+def check_heaviest_weights():
+    """Here the numbers are as large as they may be, and so are the products in the search."""
+    most = 1_000_000_000
+    slider = dict(LONGEST_TRAILER["slider"], weight_lb=most, first_hole_in=9999, holes=2)
+    heaviest = {
+        "tractor": {"steer_lb": most, "drive_lb": most, "wheelbase_in": 10000, "fifth_wheel_in": -10000},
+        "trailer": dict(LONGEST_TRAILER, body_lb=most, body_center_in=10000, slider=slider)}
+    case = Case(heaviest, {"drive_lb": most}, 1, [(most, 5000, 2)])
+    assert run([case]) == (0, [key_lines(case, best_reload(case))])
+
+
+def main():
+    random.seed(1)
+    cases = [random_case() for _ in range(4000)]
+    bests = [best_reload(case) for case in cases]
+    expected = [key_lines(case, best) for case, best in zip(cases, bests)]
+    check_reloads(cases, bests, expected)
+    check_corrections(cases, bests, expected)
+    check_corrections_settle(cases, bests, expected)
+    check_speed_on_ordinary_exercises()
+    check_longest_trailer()
+    check_heaviest_weights()
+
+
+main()
