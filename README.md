@@ -1,19 +1,27 @@
 # Axle Weight Answer Key
 
-Rechecks a truck school's loading exercises. For each one, it gives the axle loads, the holes in which
-the sliding trailer axles are workable, how to reload if none is, and any printed answer that needs
-correcting.
+This program writes the answer key to a truck school's loading exercises, in which trainee drivers work
+out how cargo weight divides among a truck's axles. For each exercise, it gives the axle loads, the holes
+in which the sliding trailer axles are workable, and how to reload if none is. It also corrects any wrong
+answer that was printed with the exercise.
 
 The school's older C module, in legacy/, still checks the limits. Its weight calculation, which put all
 cargo mid-trailer, is replaced by lever balances that follow each pallet.
 
 ## Running it
-Building takes Stet and a C compiler. The program needs the folder main.foreign that's built beside it.
+You need Stet and a C compiler. Run `stet build` in this folder, which writes the program to tmp/main. It
+needs the folder main.foreign that's built beside it. Then give the program a workbook of exercises:
 
-    stet build
-    tmp/main examples/workbook.json
-
-That prints three exercises, and this is the second:
+    $ tmp/main examples/workbook.json
+    1. Centered coils
+      In hole 11: workable
+        steer    11,496 lb  limit 12,000
+        drive    28,110 lb  limit 34,000
+        trailer  32,994 lb  limit 34,000
+        gross    72,600 lb  limit 80,000
+        span        480 in
+      Workable holes: 9 to 15
+      Recommended: stay in hole 11
 
     2. Paper in the nose
       In hole 11: over a limit
@@ -27,18 +35,36 @@ That prints three exercises, and this is the second:
       Correct drive: printed 28,110, should be 35,377 (it took the cargo to be mid-trailer)
       Correct legal: printed yes, should be no
 
+    3. Machinery at the doors
+      In hole 3: over a limit
+        steer    11,012 lb  limit 12,000
+        drive    19,317 lb  limit 34,000
+        trailer  38,271 lb  limit 34,000  over by 4,271
+        gross    68,600 lb
+        span        432 in  limit 456
+      Workable holes: none
+      Recommended: none, as sliding the axles isn't enough
+      Reload: move pallet 2 to 453 in and use hole 7 (steer 11,236, drive 23,397, trailer 33,967)
+
+    3 exercises, 2 printed answers to correct. The rounding allowance is 1 lb on each axle group.
+    $ echo $?
+    1
+
+The exit code is 1 because two printed answers need correcting. It's 0 if none does, 2 if the workbook or
+the command line can't be used, 3 if the key or the help couldn't be written, and 101 if the C module gave
+a wrong answer.
+
 `--holes` adds the loads in every hole, `--compare` adds the old calculation's loads, and `--scale` adds
-the weights as a truck scale prints them. The exit code is 0 if nothing needs correcting, 1 if something
-does, 2 if the workbook or the command line can't be used, 3 if output was lost, whether the key or the
-help, and 101 if the C module gave a wrong answer.
+the weights as a truck scale prints them.
 
 A hole is *workable* if it meets every supplied limit, and the truck doesn't *tip*: no axle group lifts,
-and the trailer doesn't pull up on the fifth wheel. Limits are compared with the whole-pound loads that
-the key shows, so an exact load that's over by less than a pound can pass. The recommended hole is the
-workable one nearest the exercise's own. The *rounding allowance* is 1 lb on each axle group.
+and the trailer doesn't pull up on the fifth wheel. A value right at its limit passes. Limits are compared
+with the whole-pound loads that the key shows, so an exact load that's over by less than a pound can pass
+too. The recommended hole is the workable one nearest the exercise's own, and the front one wins a tie.
+The *rounding allowance* is 1 lb on each axle group.
 
 ## The workbook
-It's a JSON file of named `rigs`, named sets of `limits`, and `exercises`. Start from
+A workbook is a JSON file of named `rigs`, named sets of `limits`, and `exercises`. Start from
 [examples/workbook.json](examples/workbook.json). Weights are whole pounds, and lengths are whole inches.
 A group of axles is measured at its middle, and the *span* runs from the kingpin to the trailer's axles.
 
@@ -62,19 +88,26 @@ A group of axles is measured at its middle, and the *span* runs from the kingpin
 | | `recommended_hole` | right if it's any workable hole. `null` means "none", which is right if no hole works |
 | | `reload` | see "Reloading", below |
 
-A mistake in an exercise is reported with its number, counting from 1, and its name, which may be shared:
-
-    exercise 2 (Coils): pallet 1 is behind the trailer
-
-One that's found while the JSON is decoded gets its line and path instead, and there `exercises[0]` is
-the first.
-
 When all three axle loads are printed, each is first judged by itself. If the three, with those
 corrections made, add up to the truck's real total, the others stand. If not, each of the others that
 differs at all from the key's load is corrected too, whatever gross was printed, and even for centered
 cargo:
 
     Correct drive: printed 27,756, should be 27,757 (so that the loads add up)
+
+### Mistakes in a workbook
+After any mistake, the program prints no key and exits with 2. It's a mistake if an exercise:
+- names a rig, limits or a hole that isn't there
+- has a pallet whose center is behind the trailer, or over a billion pounds of cargo
+- has lengths on only some pallets, or has lengths and pallets that don't fit (see "Reloading")
+- has a printed reload and no lengths
+
+The message gives the exercise's number, counting from 1, and its name, which may be shared:
+
+    exercise 2 (Coils): pallet 1 is behind the trailer
+
+Other mistakes are found while the JSON is decoded, such as an unknown or repeated field, a number out of
+range or an impossible rig. Those get their line and path instead, in which `exercises[0]` is the first.
 
 ## Reloading
 A pallet that has a length fills the trailer's width, for half that length on each side of its center.
@@ -119,6 +152,7 @@ the load as written. It follows "Recommended" and any "Reload" line. The example
 The gross is the truck's weight to the nearest 20 lb. Each axle group's weight is the step nearest the
 key's load, and a half goes to the higher step, even for a negative load. But if the three then don't add
 up to that gross, the group that's nearest halfway takes the step on its other side, so a half can go down.
+If two groups are equally far past a step and only one can go up, it's the one toward the front.
 
 Limits, holes, reloads and printed answers are still judged in whole pounds. So a drive load of 34,004 is
 over a limit of 34,000, whatever the scale shows. The line names each weight that's over its limit on the
@@ -134,86 +168,37 @@ right at its limit passes, and one with no limit is never named. A drive load of
 - The old loads from `--compare` can miss the gross by a pound.
 - A reload on a slider with thousands of holes can take over a minute.
 
-## What's proved, and what isn't
-The proofs start once the workbook's JSON is decoded. They cover the answers that are worked out, and the
-text of the "Reload", "On the scale" and "Correct" lines. **How the other lines show those answers is only
-tested,** and that includes the table of loads, "Workable holes" and "Recommended".
+## What's proved, and what's only tested
+The proofs start once the workbook's JSON is decoded, and hold for every workbook.
 
-**Proved,** for every workbook:
-- Each exercise is worked from the rig, limits, hole, pallets and printed answers that the workbook
-  gives it.
-- A decoded workbook is refused, with no key and exit code 2, exactly when one of its exercises:
-  - names a rig, limits or a hole that isn't there
-  - has a pallet behind the trailer, or over a billion pounds of cargo
-  - has lengths on only some pallets, or has lengths and pallets that don't fit
-  - has a printed reload and no lengths
-- The message for such a workbook begins with the number and name of an exercise that has one of those
-  mistakes. How it's then printed is only tested.
-- In every hole, the new axle loads add up to the total weight, in whole pounds.
-- Each load is less than a pound from the exact lever balance, and is rounded by the rule in NOTES.md.
-  Working it out can't overflow.
+Nothing is proved about the C code, so its answers are **checked on every call.** The limit check has to
+give exactly the amount over each limit, and each old load has to be less than a pound from the exact
+balance for cargo in mid-trailer. A wrong answer would stop the program with exit code 101, perhaps partway
+through the key. Given those checks, these things are **proved:**
+- Each exercise is worked as it's written. A decoded workbook is refused exactly for the four kinds of
+  mistake listed above, and the message begins with the number and name of an exercise that has one.
+- In every hole, the axle loads add up to the total weight. Each is less than a pound from the exact lever
+  balance, is rounded as NOTES.md says, and can't overflow.
+- For centered cargo, the old and new loads are at most 1 lb apart, and no correction blames the old ones.
+- The workable holes, the recommended hole, the reload and the scale's weights follow the rules above.
+  `--scale` changes no answer, correction or exit code, unless output is lost.
+- A printed answer is corrected exactly when it's wrong by the rules above. Once the corrections are made,
+  three printed axle loads add up, and a second run finds nothing to correct.
+- The "Reload", "On the scale" and "Correct" lines appear when and where they should, with the right words.
+- Unless output is lost, every exercise is printed once, in order, and then the number of wrong answers,
+  which decides between exit codes 0 and 1. Lost output exits with 3. Apart from help, the program never
+  exits with 0 or 1 unless it printed the whole key.
 
-**Checked on every call.** Nothing is proved about the C code, so each of its answers is checked. A wrong
-one would stop the program with exit code 101, perhaps partway through the key.
-- Its limit check has to give exactly the amount by which each limit is exceeded.
-- Each old load has to be less than a pound from the exact balance for cargo in mid-trailer.
+These things are **only tested:**
+- The other lines show the right answers. That includes the table of loads, "Workable holes",
+  "Recommended", a list of holes in a correction, and what `--holes` and `--compare` add, with or without
+  `--scale`.
+- Decoding the JSON drops no limit or printed answer, and refuses the mistakes that it should.
+- The help's text, the rest of each message about a mistake or lost output, and how a message is printed
+  are right.
+- The C code passes its checks.
+- The program doesn't crash with exit code 101, as it would if the search for a reload overflowed.
 
-**Proved, given those checks:**
-- For cargo whose weight is centered in the trailer, the old and new loads are at most 1 lb apart on
-  each axle group, and no correction blames the mid-trailer assumption.
-- Holes
-  - Every workable hole is found, and no other. If there are any, one is recommended.
-  - The recommended hole passes every supplied limit and doesn't tip, going by its loads in whole pounds.
-    No workable hole is nearer, and the front one wins a tie.
-- Reloads
-  - Once the key's reload is made, the pallets fit, and its hole is workable with the loads shown. That
-    hole is the nearest workable one, and the front one wins a tie.
-  - The key's change is the first that works, in the order under "Reloading". So a pallet is never taken
-    off when a move or swap would do. The key says that one change isn't enough only when that's so.
-  - The "Reload" line appears exactly when an exercise has lengths and no workable hole, with the words
-    given under "Reloading".
-- The scale
-  - Every weight on its line is a multiple of 20 lb, and less than 20 lb from the key's own.
-  - Its gross is the truck's weight to the nearest 20 lb, and its three axle weights add up to that.
-  - Each axle weight is the step nearest its load, if those steps add up. If not, the line has the
-    closest three that do, and a tie gives the higher step to the group toward the front.
-  - The line names exactly those weights that it puts on the other side of a limit from the key. So if it
-    names none, its weights pass the limits just when the key's do.
-  - `--scale` adds that line for the exercise's own hole, with the words and place given under "On the
-    scale". It doesn't change the answers, the corrections or the exit code, unless output is lost. That
-    it leaves `--holes` and `--compare` alone is only tested.
-- Corrections
-  - A printed answer, including a reload, is corrected exactly when it isn't right by the rules above.
-    A printed load that equals the key's is never corrected. No printed reload that stands takes a pallet
-    off when a move or swap would do.
-  - Once you make the corrections, three printed axle loads add up to the truck's total weight, and a
-    second run finds nothing to correct.
-  - Each wrong answer gets one line at the end of its exercise, with what was printed and what's right.
-    How that line writes out a list of holes is only tested.
-  - The line says "so that the loads add up" exactly when the load would be right by itself. It blames
-    the mid-trailer assumption by the rule in NOTES.md.
-- The whole key
-  - Unless output is lost, every exercise is printed once, in order, and then the number of wrong answers.
-    The exit code is 1 if there are any, and 0 if not.
-  - If a write of the key or the help fails, the exit code is 3.
-  - Unless help was asked for, the exit code is never 0 or 1 unless the whole key was printed.
-
-**Also only tested:**
-- That the C code passes its checks. The real code is tried on generated rigs and limits, and at the
-  ends of every range.
-- Decoding the JSON: that no limit or printed answer is dropped, and that an unknown or repeated field,
-  a number out of range or an impossible rig is refused.
-- The rest of the messages about mistakes in a workbook or a command line.
-- The help's text, and the message about lost output. The key and the help are each tried on a full disk,
-  a closed pipe, and a closed or read-only file.
-- That the program doesn't crash, with exit code 101, as it would if the search for a reload overflowed.
-  That search is tried on the longest trailer and the heaviest weights.
-
-The built program is also compared with a model in exact fractions, on 1,600 random exercises. That
-covers the figures in the key, with `--holes` and `--compare`, every correction but a reload's, the count
-and the exit code, and that nothing is left to correct once the corrections are made. Each of its
-workbooks is run again with `--scale`, and the whole key is compared.
-
-Reloads and their corrections are compared with a model that tries every change in every hole, on 4,000
-random exercises. A thousand ordinary exercises that need reloading have to take under 10 seconds, and
-take about half of one.
+The tests also compare the built program with plain models, on 1,600 random exercises for the key and 4,000
+for reloads, and try the largest trailer and weights. A thousand ordinary reloads have to take under 10
+seconds. To check everything, run `stet prove --thorough` and then `stet test --thorough --scripts`.
