@@ -39,9 +39,15 @@ pub data Corrections {
   reload: Correction<Reload?>?,
 }
 
-// Each answer's rule is claimed by the function that checks it. The claims here are about the
-// outcome.
 pub fn check(printed: Printed, answers: Answers) -> Corrections {
+  // Each answer's rule is claimed by the function that judges it, and nothing overrules that.
+  claim result.loads == check_loads(printed, answers)
+    and result.gross == check_gross(printed, answers)
+    and result.legal == check_legal(printed, answers)
+    and result.workable_holes == check_workable_holes(printed, answers)
+    and result.recommended_hole == check_recommended_hole(printed, answers)
+    and result.reload == check_reload(printed, answers)
+
   claim result.count() == wrong_count(answers.shipment, printed)
 
   // Whatever the rules say, a trainee who adds up the corrected loads gets the truck's weight.

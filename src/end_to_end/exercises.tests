@@ -48,8 +48,7 @@ pub fn Entry.with_slider(self, spacing_in: Length, holes: Hole) -> Entry {
   Entry { ..self, rig: Rig { ..@rig, trailer: Trailer { ..@rig.trailer, slider } } }
 }
 
-// The example's first exercise, whose weight is centered. Its loads are 11,496, 28,110 and 32,994
-// lb.
+// The example's first exercise, which is centered. Its loads are 11,496, 28,110 and 32,994 lb.
 pub fn coils() -> Entry {
   exercise(example_van, 11, [pallet(20_000, 218), pallet(20_000, 418)])
 }
